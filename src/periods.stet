@@ -1,0 +1,70 @@
+// The days that a timetable is valid for. The rest of the program names a day by its position here.
+import time { Date, YearMonth }
+import ./months { Months, MonthShape, Weekday }
+
+pub const max_days = 371  // A timetable year has 52 or 53 weeks.
+
+pub data Day {
+  date: Date,
+  weekday: Weekday,
+  ends_month: Bool,
+  // In a period from December to December, "12 Dec" has to say which year it means.
+  needs_year: Bool,
+}
+
+pub type Period { pub readonly days: List<Day> } where days.size > 0
+
+// A set of a period's days, with one Bool for each of them.
+pub type DaySet = List<Bool>
+
+pub table PeriodProblem | message: Str {
+  backwards             | "the period ends before it begins"
+  too_long              | "the period is longer than a timetable year of 53 weeks"
+  wrong_calendar        | "Python's calendar gave a wrong weekday or month length"
+}
+
+// Nothing is proved about Python, and a wrong weekday would leave a passenger on the platform.
+fn shape_of(month: YearMonth) -> MonthShape {
+  shape = Months.shape(month.year, month.month)
+  if shape.length != month.last_day().day
+      or shape.first_weekday + 1 != month.first_day().weekday() {
+    fail PeriodProblem.wrong_calendar
+  }
+
+  shape
+}
+
+pub fn Period.between(first: Date, last: Date) -> Period {
+  if last < first { fail PeriodProblem.backwards }
+  if time.days_between(first, last) >= max_days { fail PeriodProblem.too_long }
+
+  months = first.year_month().through(last.year_month())
+  var days = List<Day>()
+  for month in months {
+    shape = shape_of(month)
+    needs_year = months.count(other => other.month == month.month) > 1
+    for number in 1..=shape.length {
+      date = month.first_day().with_day(number)
+      if first <= date <= last {
+        weekday = (shape.first_weekday + number - 1) % 7
+        days.push(Day { date, weekday, ends_month: number == shape.length, needs_year })
+      }
+    }
+  }
+
+  Period { days }
+}
+
+pub fn Period.size(self) -> Size { @days.size }
+
+pub fn Period.no_days(self) -> DaySet { List.filled(@size(), false) }
+
+// Returns none for a date outside the period.
+pub fn Period.position(self, date: Date) -> Size? {
+  at = time.days_between(@days[0].date, date)
+  if 0 <= at < @size() { at } else { none }
+}
+
+// A month that the period cuts short starts or ends where the period does.
+pub fn Period.starts_month(self, at: Size) -> Bool { at == 0 or @days[at - 1].ends_month }
+pub fn Period.ends_month(self, at: Size) -> Bool { at == @size() - 1 or @days[at].ends_month }
