@@ -1,8 +1,37 @@
 // Helpers that the tests share.
+import arrays
 import time { Date }
-import ./periods { Period }
+import ./clauses { Span, Weekdays }
+import ./periods { DaySet, Period }
 
 pub fn date(text: Str) -> Date { Date.parse(text) else panic("a test's date is wrong") }
 
 // The timetable year 2027, which starts on a Sunday and has two Decembers.
 pub fn year_2027() -> Period { Period.between(date("2026-12-13"), date("2027-12-11")) }
+
+// Reads "2027-05-05" or "2027-05-05..2027-05-09".
+pub fn span(period: Period, text: Str) -> Span {
+  (first, last) = text.cut_text("..")
+  Span {
+    first: period.position(date(first)) else panic("a test's date is outside the period"),
+    last: period.position(date(last else first)) else panic("a test's date is outside the period"),
+  }
+}
+
+pub fn spans(period: Period, text: Str) -> List<Span> {
+  text.words().map(word => span(period, word))
+}
+
+// Reads "12345" as Monday to Friday.
+pub fn weekdays(digits: Str) -> Weekdays {
+  arrays.map(["1", "2", "3", "4", "5", "6", "7"], digit => digits.contains(digit))
+}
+
+pub fn dates_of(period: Period, days: DaySet) -> Text {
+  var dates = List<Text>()
+  for at, day in period.days {
+    if days[at] { dates.push("{day.date}") }
+  }
+
+  dates.join(" ")
+}

@@ -1,0 +1,77 @@
+// What a footnote means. A footnote is a list of clauses, each of which says that the train runs,
+// or doesn't, on some days. Where two disagree, the later one holds.
+import ./months { Weekday }
+import ./periods { DaySet, Period }
+
+// The days from one position in the period to another, including both.
+pub data Span { first: Size, last: Size } where first <= last
+
+pub fn Span.has(self, at: Int) -> Bool { @first <= at <= @last }
+pub fn Span.size(self) -> Int { @last - @first + 1 }
+
+// One Bool for each day of the week, from Monday on.
+pub type Weekdays = [Bool; 7]
+
+pub const daily: Weekdays = [true; 7]
+
+pub data Clause { runs: Bool, weekdays: Weekdays = daily, spans: List<Span> }
+
+pub fn whole_period(period: Period) -> Span { Span { first: 0, last: period.size() - 1 } }
+
+pub spec fn covers(clause: Clause, weekday: Weekday, at: Int) -> Bool {
+  clause.weekdays[weekday] and any span in clause.spans { span.first <= at <= span.last }
+}
+
+// The last clause that covers a day decides it. If none does, the train doesn't run.
+pub spec fn runs_on(clauses: [Clause], weekday: Weekday, at: Int) -> Bool {
+  last = clauses.last() else return false
+  if covers(last, weekday, at) { return last.runs }
+  runs_on(clauses[..clauses.size - 1], weekday, at)
+}
+
+pub spec fn describes(clauses: [Clause], period: Period, days: [Bool]) -> Bool {
+  days.size == period.days.size
+    and every at in 0..days.size { days[at] == runs_on(clauses, period.days[at].weekday, at) }
+}
+
+pub fn running_days(clauses: [Clause], period: Period) -> DaySet {
+  claim describes(clauses, period, result)
+
+  var days = period.no_days()
+  for done, clause in clauses {
+    invariant describes(clauses[..done], period, days)
+
+    apply(clause, period, edit days)
+  }
+
+  days
+}
+
+fn apply(clause: Clause, period: Period, edit days: DaySet) {
+  require days.size == period.size()
+  claim days.size == old days.size
+  claim every at in 0..days.size {
+    days[at]
+      == if covers(clause, period.days[at].weekday, at) { clause.runs } else { (old days)[at] }
+  }
+
+  for span in clause.spans {
+    for at in span.first..span.last + 1 {
+      if clause.weekdays[period.days[at].weekday] { days[at] = clause.runs }
+    }
+  }
+}
+
+// The plainest wording, which names every date by itself.
+pub fn listing(days: [Bool]) -> List<Clause> {
+  claim every at, runs in days {
+    every weekday in 0..7 { runs_on(result, weekday, at) == runs }
+  }
+
+  var spans = List<Span>()
+  for at, runs in days {
+    if runs { spans.push(Span { first: at, last: at }) }
+  }
+
+  if spans.is_empty() { [] } else { [Clause { runs: true, spans }] }
+}
