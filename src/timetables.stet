@@ -1,0 +1,119 @@
+// Reads the planners' file.
+//
+//     period: 2026-12-13..2027-12-11
+//     train IC 1521: 2027-01-04 2027-01-05
+//       2027-01-11..2027-01-15
+import time { Date }
+import unicode
+import ./periods { DaySet, Period }
+
+pub data Train { name: Text, days: DaySet }
+pub data Timetable { period: Period, trains: List<Train> }
+
+pub data Mistake { line_number: Int, message: Text }
+
+// A heading with a colon after it, and the dates that follow, up to the next heading.
+type Entry { line_number: Int, keyword: Str, name: Str, ranges: List<Range> }
+
+// A single date is a range of one day.
+type Range { line_number: Int, first: Date, last: Date }
+
+pub fn parse(text: Str) -> Timetable {
+  entries = parse_entries(text)
+  period = parse_period(entries)
+  var trains = List<Train>(), train_names = Set<Text>()
+  for entry in entries[1..] {
+    match entry.keyword {
+      "train" => trains.push(Train {
+        name: new_name(entry, edit train_names),
+        days: running_days(entry, period),
+      })
+      "period" => fail entry.mistake("there's already a period")
+      else => fail entry.mistake("expected \"train NAME:\"")
+    }
+  }
+
+  Timetable { period, trains }
+}
+
+fn Entry.mistake(self, message: Str) -> Mistake { Mistake { line_number: @line_number, message } }
+
+fn parse_entries(text: Str) -> List<Entry> {
+  var entries = List<Entry>()
+  for index, whole_line in text.trim_prefix("\u{feff}").lines() {
+    line_number = index + 1
+    line = whole_line.trim()
+    if line.is_empty() or line.starts_with("#") { continue }
+
+    // A name may have a colon, as in "the 08:15", but a date never does.
+    (before_colon, after_colon) = line.cut_last(':')
+    if after_colon is not none {
+      keyword = before_colon.words().first() else ""
+      name = unicode.trim(before_colon.trim_prefix(keyword))
+      entries.push(Entry { line_number, keyword, name, ranges: [] })
+    }
+
+    edit entry = entries.last() else fail missing_period(line_number)
+    for word in (after_colon else line).split_in(separators) {
+      if not word.is_empty() { entry.ranges.push(parse_range(word, line_number)) }
+    }
+  }
+
+  entries
+}
+
+const separators = ascii_set(" \t,")
+
+fn parse_range(word: Str, line_number: Int) -> Range {
+  (from, to) = word.cut_text("..")
+  (some(first), some(last)) = (Date.parse(from), Date.parse(to else from))
+    else fail Mistake { line_number, message: "\"{word}\" isn't a date such as 2027-05-31" }
+
+  if last < first {
+    fail Mistake { line_number, message: "{word} ends before it begins" }
+  }
+
+  Range { line_number, first, last }
+}
+
+fn missing_period(line_number: Int) -> Mistake {
+  Mistake { line_number, message: "expected a period, such as \"period: 2026-12-13..2027-12-11\"" }
+}
+
+fn parse_period(entries: [Entry]) -> Period {
+  entry = entries.first() else fail missing_period(1)
+  if entry.keyword != "period" or entry.name != "" { fail missing_period(entry.line_number) }
+  [range] = entry.ranges else fail missing_period(entry.line_number)
+  Period.between(range.first, range.last) catch problem { fail entry.mistake(problem.message) }
+}
+
+fn new_name(entry: Entry, edit taken: Set<Text>) -> Text {
+  if entry.name.is_empty() {
+    fail entry.mistake("expected a name after \"{entry.keyword}\"")
+  }
+
+  if entry.name.chars.any(c => c.is_unsafe_to_print()) {
+    fail entry.mistake("the name has a character that can't be printed")
+  }
+
+  if not taken.add(unicode.name_key(entry.name)) {
+    fail entry.mistake("\"{entry.name}\" is listed twice")
+  }
+
+  entry.name
+}
+
+fn running_days(entry: Entry, period: Period) -> DaySet {
+  var days = period.no_days()
+  for range in entry.ranges {
+    first = position(range.first, range.line_number, period)
+    last = position(range.last, range.line_number, period)
+    for at in first..=last { days[at] = true }
+  }
+
+  days
+}
+
+fn position(date: Date, line_number: Int, period: Period) -> Size {
+  period.position(date) else fail Mistake { line_number, message: "{date} is outside the period" }
+}
