@@ -1,4 +1,5 @@
 // Puts clauses into a passenger's words, and scores the words.
+import time { Date }
 import ./clauses { Clause, Span, Weekdays, daily, whole_period }
 import ./periods { Day, Period }
 
@@ -139,3 +140,5 @@ fn month_text(day: Day) -> Text {
   name = month_names[day.date.month - 1]
   if day.needs_year { "{name} {day.date.year}" } else { name }
 }
+
+pub fn full_date_text(date: Date) -> Text { "{date.day} {month_names[date.month - 1]} {date.year}" }
