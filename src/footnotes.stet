@@ -2,6 +2,7 @@
 import ./clauses { Clause, describes, listing }
 import ./periods { Period }
 import ./reading
+import ./search
 import ./wording
 
 pub data Footnote { clauses: List<Clause>, text: Text }
@@ -12,8 +13,16 @@ pub fn write(days: [Bool], period: Period) -> Footnote {
   claim describes(result.clauses, period, days)
   claim result.text == wording.text(result.clauses, period)
   claim reading.read(result.text, period) == days
+  claim wording.score(result.clauses, period) <= wording.score(listing(days), period)
 
-  clauses = listing(days)
+  found = search.best_wording(days, period)
+  listed = listing(days)
+  clauses = if wording.score(found, period) < wording.score(listed, period) {
+    found
+  } else {
+    listed
+  }
+
   text = wording.text(clauses, period)
 
   // The clauses are proved exact, but the words for them aren't, so read those as a passenger
