@@ -26,6 +26,23 @@ test "weekly patterns are found" {
   expect footnote(["+567", "- 2027-05-07", "+ 2027-06-01"]) == "Runs Fri–Sun; not 7 May; also 1 Jun"
 }
 
+test "seasons are found" {
+  expect footnote(["+ 2027-04-01..2027-10-31"]) == "Runs daily in Apr–Oct"
+  expect footnote(["+67 2027-04-01..2027-10-31"]) == "Runs Sat & Sun in Apr–Oct"
+  expect footnote(["+6 2027-04-15..2027-09-12"]) == "Runs Saturdays 17 Apr–11 Sep"
+  expect footnote(["+135 2027-06-14..2027-12-11"]) == "Runs Mon, Wed & Fri from 14 Jun"
+  expect footnote(["+7 2027-01-01..2027-02-28 2027-08-01..2027-09-30"])
+    == "Runs Sundays in Jan–Feb, in Aug–Sep"
+}
+
+test "a season can change the weekly pattern, and have exceptions" {
+  expect footnote(["+12345", "+6 2027-07-01..2027-08-31"])
+    == "Runs Mon–Fri; also Saturdays in Jul–Aug"
+  expect footnote(["+", "-7 2027-01-01..2027-03-31"]) == "Runs daily; not Sundays in Jan–Mar"
+  expect footnote(["+67 2027-04-01..2027-10-31", "- 2027-06-12", "+ 2027-05-06"])
+    == "Runs Sat & Sun in Apr–Oct; not 12 Jun; also 6 May"
+}
+
 test "a few dates are simply listed" {
   expect footnote([]) == "Does not run"
   expect footnote(["+ 2027-04-27"]) == "Runs 27 Apr"
