@@ -14,7 +14,13 @@ pub type Weekdays = [Bool; 7]
 
 pub const daily: Weekdays = [true; 7]
 
-pub data Clause { runs: Bool, weekdays: Weekdays = daily, spans: List<Span> }
+pub data Clause {
+  runs: Bool,
+  weekdays: Weekdays = daily,
+  spans: List<Span>,
+  // If the spans are those of a holiday set, its name is written in their place.
+  holidays: Text? = none,
+}
 
 pub fn whole_period(period: Period) -> Span { Span { first: 0, last: period.size() - 1 } }
 

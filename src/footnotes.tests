@@ -1,7 +1,7 @@
 import time { Date }
 import ./periods
 import ./clauses { running_days }
-import ./samples { spans, weekdays, year_2027 }
+import ./samples { sample_holidays, school_holidays, spans, weekdays, year_2027 }
 
 const all_year = "2026-12-13..2027-12-11"
 
@@ -17,7 +17,7 @@ fn footnote(steps: [Str]) -> Text {
     }
   })
 
-  write(running_days(clauses, period), period).text
+  write(running_days(clauses, period), period, sample_holidays(period)).text
 }
 
 test "weekly patterns are found" {
@@ -43,6 +43,16 @@ test "a season can change the weekly pattern, and have exceptions" {
     == "Runs Sat & Sun in Apr–Oct; not 12 Jun; also 6 May"
 }
 
+test "holiday sets are found" {
+  expect footnote(["+12345", "- {school_holidays}"]) == "Runs Mon–Fri; not during school holidays"
+  expect footnote(["+", "- {school_holidays}"]) == "Runs daily; not during school holidays"
+  expect footnote(["+ {school_holidays}"]) == "Runs daily during school holidays"
+  expect footnote(["+67", "+3 {school_holidays}"])
+    == "Runs Sat & Sun; also Wednesdays during school holidays"
+  expect footnote(["+12345 2027-02-01..2027-10-31", "- {school_holidays}", "+ 2027-06-05"])
+    == "Runs Mon–Fri in Feb–Oct; not during school holidays; also 5 Jun"
+}
+
 test "a few dates are simply listed" {
   expect footnote([]) == "Does not run"
   expect footnote(["+ 2027-04-27"]) == "Runs 27 Apr"
@@ -53,7 +63,7 @@ test "a few dates are simply listed" {
 test "any days in any short period get a footnote that reads back" (first: Date, days: List<Bool>) {
   if days.is_empty() or days.size > periods.max_days { return }
   period = Period.between(first, first.plus_days(days.size - 1) else return)
-  written = write(days, period)
-  expect reading.read(written.text, period) == days
+  written = write(days, period, [])
+  expect reading.read(written.text, period, []) == days
   expect wording.score(written.clauses, period) <= wording.score(listing(days), period)
 }

@@ -34,6 +34,28 @@ test "each train gets a line, from a file or from standard input" with scenarios
   })
 }
 
+test "the key has the holiday sets that are mentioned, and no others" with scenarios {
+  input = """
+    period: 2027-01-01..2027-12-31
+    train 1: 2027-02-20..2027-02-28 2027-04-24..2027-05-09 2027-10-16..2027-10-24
+    holidays carnival: 2027-02-07..2027-02-09
+    holidays half term: 2027-02-20..2027-02-28 2027-04-24..2027-05-09 2027-10-16..2027-10-24
+    """
+
+  stdout = """
+    1  A  Runs daily during half term
+
+    Valid 1 Jan 2027–31 Dec 2027. Ranges include both ends.
+    Where two parts of a footnote disagree, the later one holds.
+    half term: 20–28 Feb, 24 Apr–9 May, 16–24 Oct
+
+    """
+
+  with_tool(() => {
+    expect run_command("", input: input) == CommandResult { stdout }
+  })
+}
+
 test "a run that fails prints no footnotes" with scenarios {
   with_tool(() => {
     expect run_command("", input: trains + "\n2028-01-01")

@@ -1,19 +1,20 @@
 // Reads a footnote back into dates, from nothing but what a passenger sees.
 import time { Date, YearMonth }
 import ./clauses { Clause, Span, Weekdays, daily, running_days, whole_period }
+import ./holidays { HolidaySet }
 import ./periods { DaySet, Period }
 import ./wording { month_names, weekday_names, weekday_plurals }
 
 // Returns none if the text isn't a footnote, or names a date that the period doesn't have.
-pub fn read(footnote: Str, period: Period) -> DaySet? {
+pub fn read(footnote: Str, period: Period, sets: [HolidaySet]) -> DaySet? {
   if footnote == "Does not run" { return period.no_days() }
 
   var clauses = List<Clause>()
-  for part in footnote.split_text("; ") { clauses.push(try read_clause(part, period)) }
+  for part in footnote.split_text("; ") { clauses.push(try read_clause(part, period, sets)) }
   running_days(clauses, period)
 }
 
-fn read_clause(text: Str, period: Period) -> Clause? {
+fn read_clause(text: Str, period: Period, sets: [HolidaySet]) -> Clause? {
   (verb, some(rest)) = text.cut(' ') else return none
   runs = match verb {
     "Runs" | "also" => true
@@ -28,6 +29,12 @@ fn read_clause(text: Str, period: Period) -> Clause? {
   weekdays = try read_weekdays(words[..dates_start])
   if dates_start == words.size {
     return Clause { runs, weekdays, spans: [whole_period(period)] }
+  }
+
+  if words[dates_start] is "on" | "during" {
+    name = words[dates_start + 1..].join(" ")
+    set = try sets.first_where(each_set => each_set.name == name)
+    return Clause { runs, weekdays, spans: set.spans, holidays: name }
   }
 
   Clause { runs, weekdays, spans: try read_spans(words[dates_start..].join(" "), period) }

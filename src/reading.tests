@@ -1,9 +1,9 @@
 import arrays
-import ./samples { date, dates_of, year_2027 }
+import ./samples { date, dates_of, sample_holidays, year_2027 }
 
 fn dates_in(footnote: Str) -> Text? {
   period = year_2027()
-  dates_of(period, try read(footnote, period))
+  dates_of(period, try read(footnote, period, sample_holidays(period)))
 }
 
 test "a footnote is read as a passenger would" {
@@ -15,6 +15,14 @@ test "a footnote is read as a passenger would" {
     == "2027-05-01 2027-05-02 2027-05-03 2027-05-05"
   expect dates_in("Runs Fridays up to 20 Dec 2026, from 30 Nov")
     == "2026-12-18 2027-12-03 2027-12-10"
+}
+
+test "a holiday set is read by its name" {
+  expect dates_in("Runs on King's Day") == "2027-04-27"
+  expect dates_in(
+    "Runs Tuesdays during school holidays; not on King's Day; not up to 31 Mar, from 1 Jun"
+  ) == "2027-05-04"
+  expect dates_in("Runs on Queen's Day") is none
 }
 
 test "what isn't a footnote, or has no one meaning, is refused" {
@@ -64,7 +72,7 @@ test "any clauses read back as the days that they mean" (
     spans: [sample.first_span.inside(period)] + sample.more.map(span => span.inside(period)),
   })
 
-  expect read(wording.text(clauses, period), period) == running_days(clauses, period)
+  expect read(wording.text(clauses, period), period, []) == running_days(clauses, period)
 }
 
 test "every choice of weekdays reads back" {
@@ -72,6 +80,6 @@ test "every choice of weekdays reads back" {
   for bits in 1..128 {
     weekdays = arrays.map([0, 1, 2, 3, 4, 5, 6], day => ((bits >> day) & 1) == 1)
     clauses = [Clause { runs: true, weekdays, spans: [whole_period(period)] }]
-    expect read(wording.text(clauses, period), period) == running_days(clauses, period)
+    expect read(wording.text(clauses, period), period, []) == running_days(clauses, period)
   }
 }

@@ -2,6 +2,7 @@
 import arrays
 import time { Date }
 import ./clauses { Span, Weekdays }
+import ./holidays { HolidaySet }
 import ./periods { DaySet, Period }
 
 pub fn date(text: Str) -> Date { Date.parse(text) else panic("a test's date is wrong") }
@@ -20,6 +21,15 @@ pub fn span(period: Period, text: Str) -> Span {
 
 pub fn spans(period: Period, text: Str) -> List<Span> {
   text.words().map(word => span(period, word))
+}
+
+pub const school_holidays = "2026-12-19..2027-01-03 2027-02-20..2027-02-28 2027-04-24..2027-05-09 2027-07-17..2027-08-29 2027-10-16..2027-10-24"
+
+pub fn sample_holidays(period: Period) -> List<HolidaySet> {
+  [
+    HolidaySet { name: "school holidays", spans: spans(period, school_holidays) },
+    HolidaySet { name: "King's Day", spans: spans(period, "2027-04-27") },
+  ]
 }
 
 // Reads "12345" as Monday to Friday.

@@ -1,44 +1,55 @@
 // Looks for a short way to describe a set of days. It only chooses among drafts, each of which is
 // then corrected, so nothing here has to be right for a footnote to be true.
 import arrays
-import ./clauses { Clause, describes, running_days, whole_period }
+import ./clauses { Clause, Span, describes, running_days, whole_period }
 import ./corrections { corrected }
+import ./holidays { HolidaySet }
 import ./periods { Period }
 import ./seasons { Stake }
 import ./wording
 
 type Candidate { draft: List<Clause>, score: Int }
 
-pub fn best_wording(days: [Bool], period: Period) -> List<Clause> {
+pub fn best_wording(days: [Bool], period: Period, sets: [HolidaySet]) -> List<Clause> {
   require days.size == period.size()
   claim describes(result, period, days)
 
-  corrected(best_draft(days, period), days, period)
+  corrected(best_draft(days, period, sets), days, period)
 }
 
-// Each start can get stuck on a draft that no single change improves, so this tries a few: nothing,
-// the best weekly pattern, and the widest.
-fn best_draft(days: [Bool], period: Period) -> List<Clause> {
-  weekly = weekly_patterns(days, period).map(pattern => scored([pattern], days, period))
-  var starts: List<Candidate> = [scored([], days, period)]
-  if weekly.min_by(candidate => candidate.score) is some(best) { starts.push(best) }
-  if weekly.first() is some(widest) { starts.push_unique(widest) }
-
+fn best_draft(days: [Bool], period: Period, sets: [HolidaySet]) -> List<Clause> {
+  starts = starting_points(days, period)
   var best = starts[0], visited = Set<List<Clause>>()
   for start in starts {
     var current = start
     while visited.add(current.draft) {
       if current.score < best.score { best = current }
-      current = improved(current, days, period) else break
+      current = improved(current, days, period, sets) else break
     }
   }
 
   best.draft
 }
 
+// A search can get stuck on a draft that no single change improves, so it starts from a few:
+// nothing, and the best and the widest weekly pattern, both all year and from the first running day
+// to the last.
+fn starting_points(days: [Bool], period: Period) -> List<Candidate> {
+  var starts: List<Candidate> = [scored([], days, period)]
+  first = days.find(true) else return starts
+  last = days.find_last_where(runs => runs) else return starts
+  for season in [whole_period(period), Span { first, last }] {
+    weekly = weekly_patterns(days, season, period).map(pattern => scored([pattern], days, period))
+    if weekly.min_by(candidate => candidate.score) is some(best) { starts.push(best) }
+    if weekly.first() is some(widest) { starts.push(widest) }
+  }
+
+  starts
+}
+
 // Returns the best draft that's one change away, if it's better.
-fn improved(current: Candidate, days: [Bool], period: Period) -> Candidate? {
-  candidates = neighbors(current.draft, days, period)
+fn improved(current: Candidate, days: [Bool], period: Period, sets: [HolidaySet]) -> Candidate? {
+  candidates = neighbors(current.draft, days, period, sets)
     .filter(draft => draft.is_empty() or draft[0].runs)  // A footnote can't open with "not".
     .map(draft => scored(draft, days, period))
 
@@ -46,21 +57,54 @@ fn improved(current: Candidate, days: [Bool], period: Period) -> Candidate? {
   if best.score < current.score { best } else { none }
 }
 
-// Returns drafts with one clause removed, replaced or added.
-fn neighbors(draft: [Clause], days: [Bool], period: Period) -> List<List<Clause>> {
+// Returns drafts with one clause removed, replaced or added. Seasons always come before holidays,
+// since a passenger expects "not on public holidays" to hold in every season.
+fn neighbors(
+  draft: [Clause],
+  days: [Bool],
+  period: Period,
+  sets: [HolidaySet],
+) -> List<List<Clause>> {
   var drafts = List<List<Clause>>()
-  for index in 0..=draft.size {
-    before = draft[..index]
-    after = draft[min(index + 1, draft.size)..]
-    if index < draft.size { drafts.push(before + after) }
+
+  // Each gap is a range of the draft's clauses that a new clause may take the place of.
+  seasons_end = draft.count(clause => clause.holidays is none)
+  var gaps: List<(Int, Int)> = [(seasons_end, seasons_end)]
+  gaps.push_unique((draft.size, draft.size))
+  for index in 0..draft.size {
+    gaps.push((index, index + 1))
+    drafts.push(draft[..index] + draft[index + 1..])
+  }
+
+  for (start, end) in gaps {
+    before = draft[..start]
+    after = draft[end..]
     for runs in [true, false] {
-      for clause in seasons.propose(runs, stakes(before, runs, after, days, period), period) {
-        drafts.push(before + [clause] + after)
+      at_stake = stakes(before, runs, after, days, period)
+      var proposals = List<Clause>()
+      if start <= seasons_end { proposals += seasons.propose(runs, at_stake, period) }
+      if end >= seasons_end {
+        proposals += sets.flat_map(set => holiday_clauses(runs, at_stake, set))
       }
+
+      for clause in proposals { drafts.push(before + [clause] + after) }
     }
   }
 
   drafts
+}
+
+// Proposes a holiday set as a whole, and on just the weekdays where it does more good than harm.
+fn holiday_clauses(runs: Bool, at_stake: [Stake], set: HolidaySet) -> List<Clause> {
+  var gains = [0; 7]
+  for stake in at_stake {
+    if set.has(stake.at) { gains[stake.weekday] += stake.gain }
+  }
+
+  helpful = arrays.map(gains, gain => gain > 0)
+  if not helpful.has(true) { return [] }
+  whole = Clause { runs, spans: set.spans, holidays: set.name }
+  [whole, Clause { ..whole, weekdays: helpful }]
 }
 
 // Returns the days that would change if a clause between `before` and `after` covered them.
@@ -89,7 +133,7 @@ fn scored(take draft: List<Clause>, days: [Bool], period: Period) -> Candidate {
 }
 
 // Returns all the weekdays on which the train ever runs, then those without the rarest, and so on.
-fn weekly_patterns(days: [Bool], period: Period) -> List<Clause> {
+fn weekly_patterns(days: [Bool], season: Span, period: Period) -> List<Clause> {
   var counts = [0; 7]
   for at, day in period.days {
     if days[at] { counts[day.weekday] += 1 }
@@ -100,6 +144,6 @@ fn weekly_patterns(days: [Bool], period: Period) -> List<Clause> {
   thresholds.map(threshold => Clause {
     runs: true,
     weekdays: arrays.map(counts, count => count >= threshold),
-    spans: [whole_period(period)],
+    spans: [season],
   })
 }

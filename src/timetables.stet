@@ -1,14 +1,16 @@
 // Reads the planners' file.
 //
 //     period: 2026-12-13..2027-12-11
+//     holidays school holidays: 2026-12-19..2027-01-03 2027-02-20..2027-02-28
 //     train IC 1521: 2027-01-04 2027-01-05
 //       2027-01-11..2027-01-15
 import time { Date }
 import unicode
+import ./holidays { HolidaySet }
 import ./periods { DaySet, Period }
 
 pub data Train { name: Text, days: DaySet }
-pub data Timetable { period: Period, trains: List<Train> }
+pub data Timetable { period: Period, holidays: List<HolidaySet>, trains: List<Train> }
 
 pub data Mistake { line_number: Int, message: Text }
 
@@ -22,18 +24,20 @@ pub fn parse(text: Str) -> Timetable {
   entries = parse_entries(text)
   period = parse_period(entries)
   var trains = List<Train>(), train_names = Set<Text>()
+  var sets = List<HolidaySet>(), set_names = Set<Text>()
   for entry in entries[1..] {
     match entry.keyword {
       "train" => trains.push(Train {
         name: new_name(entry, edit train_names),
         days: running_days(entry, period),
       })
+      "holidays" => sets.push(holiday_set(entry, edit set_names, period))
       "period" => fail entry.mistake("there's already a period")
-      else => fail entry.mistake("expected \"train NAME:\"")
+      else => fail entry.mistake("expected \"train NAME:\" or \"holidays NAME:\"")
     }
   }
 
-  Timetable { period, trains }
+  Timetable { period, holidays: sets, trains }
 }
 
 fn Entry.mistake(self, message: Str) -> Mistake { Mistake { line_number: @line_number, message } }
@@ -101,6 +105,17 @@ fn new_name(entry: Entry, edit taken: Set<Text>) -> Text {
   }
 
   entry.name
+}
+
+// The same list of holidays may serve several timetables, so its dates can lie outside the period.
+fn holiday_set(entry: Entry, edit taken: Set<Text>, period: Period) -> HolidaySet {
+  name = new_name(entry, edit taken)
+  if name.has(';') {
+    fail entry.mistake("the name has a \";\", which would split a footnote")
+  }
+
+  days = period.days.map(day => entry.ranges.any(range => range.first <= day.date <= range.last))
+  HolidaySet.of(name, days)
 }
 
 fn running_days(entry: Entry, period: Period) -> DaySet {

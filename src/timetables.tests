@@ -1,4 +1,4 @@
-import ./samples { dates_of }
+import ./samples { dates_of, spans }
 
 const period_line = "period: 2026-12-13..2027-12-11\n"
 
@@ -23,6 +23,15 @@ test "comments, a byte-order mark and CR LF are passed over" {
   ) == ["1=2027-01-31"]
 }
 
+test "a holiday set keeps the dates that are in the period" {
+  timetable =
+    parse(period_line + "holidays winter: 2026-12-01..2026-12-14 2026-12-15 2027-01-01 2028-01-01")
+  expect timetable.holidays.last() == HolidaySet {
+    name: "winter",
+    spans: spans(timetable.period, "2026-12-13..2026-12-15 2027-01-01"),
+  }
+}
+
 test "a mistake is reported with its line" {
   (lines, line_number, message) = each(
     ("train 1: 2027-02-29", 2, "\"2027-02-29\" isn't a date such as 2027-05-31"),
@@ -33,7 +42,9 @@ test "a mistake is reported with its line" {
     ("train ic 1:\ntrain IC 1:", 3, "\"IC 1\" is listed twice"),
     ("train: 2027-01-01", 2, "expected a name after \"train\""),
     ("train a\u{1b}b:", 2, "the name has a character that can't be printed"),
-    ("bus 1: 2027-01-01", 2, "expected \"train NAME:\""),
+    ("bus 1: 2027-01-01", 2, "expected \"train NAME:\" or \"holidays NAME:\""),
+    ("holidays a; b:", 2, "the name has a \";\", which would split a footnote"),
+    ("holidays Easter:\nholidays easter:", 3, "\"easter\" is listed twice"),
     ("period: 2027-01-01..2027-01-02", 2, "there's already a period"),
   )
 

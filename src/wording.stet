@@ -23,9 +23,10 @@ pub fn score(clauses: [Clause], period: Period) -> Int {
   text(clauses, period).char_count() + exception_penalty * exception_count(clauses)
 }
 
-// Whatever is named after a "not" or an "also" is an exception.
+// Each date, range or holiday set after a "not" or an "also" is an exception.
 fn exception_count(clauses: [Clause]) -> Int {
-  if clauses.is_empty() { 0 } else { clauses[1..].sum(clause => clause.spans.size) }
+  if clauses.is_empty() { return 0 }
+  clauses[1..].sum(clause => if clause.holidays is none { clause.spans.size } else { 1 })
 }
 
 pub fn text(clauses: [Clause], period: Period) -> Text {
@@ -41,12 +42,19 @@ pub fn text(clauses: [Clause], period: Period) -> Text {
 }
 
 fn clause_text(clause: Clause, period: Period) -> Text {
-  if clause.spans == [whole_period(period)] { return weekdays_text(clause.weekdays) }
+  if clause.holidays is none and clause.spans == [whole_period(period)] {
+    return weekdays_text(clause.weekdays)
+  }
 
-  dates = spans_text(clause.spans, period)
+  has_whole_week = clause.spans.any(span => span.size() >= 7)
+  dates = match clause.holidays {
+    some(name) if has_whole_week or clause.weekdays != daily => "during {name}"
+    some(name) => "on {name}"
+    none => spans_text(clause.spans, period)
+  }
 
   // "Runs in Jul–Aug" would leave a passenger asking on which days.
-  needs_daily = clause.runs and clause.spans.any(span => span.size() >= 7)
+  needs_daily = clause.runs and has_whole_week
   if clause.weekdays == daily and not needs_daily { return dates }
   "{weekdays_text(clause.weekdays)} {dates}"
 }
