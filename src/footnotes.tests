@@ -53,6 +53,15 @@ test "holiday sets are found" {
     == "Runs Mon–Fri in Feb–Oct; not during school holidays; also 5 Jun"
 }
 
+const public_holidays = "2026-12-25..2026-12-26 2027-01-01 2027-03-28..2027-03-29 2027-04-27 2027-05-06 2027-05-16..2027-05-17"
+
+test "public holidays are found, after any season" {
+  expect footnote(["+12345", "- {public_holidays}"]) == "Runs Mon–Fri; not on public holidays"
+  expect footnote(["+7", "+ {public_holidays}"]) == "Runs Sundays; also on public holidays"
+  expect footnote(["+12345", "+6 2027-07-01..2027-08-31", "- {public_holidays} 2027-09-14"])
+    == "Runs Mon–Fri; also Saturdays in Jul–Aug; not on public holidays; not 14 Sep"
+}
+
 test "a few dates are simply listed" {
   expect footnote([]) == "Does not run"
   expect footnote(["+ 2027-04-27"]) == "Runs 27 Apr"

@@ -1,5 +1,7 @@
 // Named sets of days, such as the school holidays, which a footnote can mention in place of dates.
+import time { Date }
 import ./clauses { Span }
+import ./periods { Day, Period }
 
 pub data HolidaySet { name: Text, spans: List<Span> }
 
@@ -18,3 +20,38 @@ pub fn HolidaySet.of(take name: Text, days: [Bool]) -> HolidaySet {
 }
 
 pub fn HolidaySet.has(self, at: Size) -> Bool { @spans.any(span => span.has(at)) }
+
+pub const public_holidays_name: Str = "public holidays"
+
+// The Dutch public holidays. Good Friday and Liberation Day are working days for most people.
+pub fn public_holidays(period: Period) -> HolidaySet {
+  HolidaySet.of(public_holidays_name, period.days.map(day => is_public_holiday(day)))
+}
+
+fn is_public_holiday(day: Day) -> Bool {
+  // These are Easter Sunday and Monday, Ascension Day, and Whit Sunday and Monday.
+  if time.days_between(easter(day.date.year), day.date) is 0 | 1 | 39 | 49 | 50 { return true }
+
+  match (day.date.month, day.date.day) {
+    (1, 1) | (12, 25) | (12, 26) => true
+    // King's Day moves from a Sunday to the day before.
+    (4, 26) => day.weekday == saturday
+    (4, 27) => day.weekday != sunday
+    else => false
+  }
+}
+
+const saturday = 5
+const sunday = 6
+
+// This is the Gregorian rule in the form that Meeus gives.
+fn easter(year: time.Year) -> Date {
+  lunar_year = year % 19
+  century = year / 100
+  moon_correction = (century - (century + 8) / 25 + 1) / 3
+  to_full_moon = (19 * lunar_year + century - century / 4 - moon_correction + 15) % 30
+  to_sunday = (32 + 2 * (century % 4) + 2 * (year % 100 / 4) - to_full_moon - year % 4) % 7
+  weeks_early = (lunar_year + 11 * to_full_moon + 22 * to_sunday) / 451
+  packed = to_full_moon + to_sunday - 7 * weeks_early + 114
+  Date.of(year, packed / 31, packed % 31 + 1) else panic("Easter is in March or April")
+}

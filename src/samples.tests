@@ -27,6 +27,7 @@ pub const school_holidays = "2026-12-19..2027-01-03 2027-02-20..2027-02-28 2027-
 
 pub fn sample_holidays(period: Period) -> List<HolidaySet> {
   [
+    holidays.public_holidays(period),
     HolidaySet { name: "school holidays", spans: spans(period, school_holidays) },
     HolidaySet { name: "King's Day", spans: spans(period, "2027-04-27") },
   ]

@@ -37,6 +37,10 @@ pub fn parse(text: Str) -> Timetable {
     }
   }
 
+  if not set_names.has(holidays.public_holidays_name) {
+    sets.insert(0, holidays.public_holidays(period))
+  }
+
   Timetable { period, holidays: sets, trains }
 }
 

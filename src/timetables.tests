@@ -32,6 +32,13 @@ test "a holiday set keeps the dates that are in the period" {
   }
 }
 
+test "the public holidays are known, unless the planners give their own" {
+  expect parse(period_line).holidays.map(set => set.name).join(",") == "public holidays"
+  own = parse(period_line + "holidays Public Holidays: 2027-05-05")
+  expect own.holidays
+    == [HolidaySet { name: "Public Holidays", spans: spans(own.period, "2027-05-05") }]
+}
+
 test "a mistake is reported with its line" {
   (lines, line_number, message) = each(
     ("train 1: 2027-02-29", 2, "\"2027-02-29\" isn't a date such as 2027-05-31"),
