@@ -54,7 +54,13 @@ fn clause_text(clause: Clause, period: Period) -> Text {
   }
 
   // "Runs in Jul–Aug" would leave a passenger asking on which days.
-  needs_daily = clause.runs and has_whole_week
+  is_long = if clause.holidays is none {
+    clause.spans.all(span => span.size() >= 7)
+  } else {
+    has_whole_week
+  }
+
+  needs_daily = clause.runs and is_long
   if clause.weekdays == daily and not needs_daily { return dates }
   "{weekdays_text(clause.weekdays)} {dates}"
 }

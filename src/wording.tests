@@ -41,6 +41,17 @@ test "a score is the characters, and five more for each exception" {
   expect score(clauses, period) == 53 + 3 * 5
 }
 
+test "long ranges say daily, unless they're among single dates" {
+  period = year_2027()
+  (dates, words) = each(
+    ("2027-05-03..2027-05-09", "Runs daily 3–9 May"),
+    ("2027-05-03..2027-05-08", "Runs 3–8 May"),
+    ("2027-05-01 2027-05-03..2027-05-09", "Runs 1, 3–9 May"),
+  )
+
+  expect text([Clause { runs: true, spans: spans(period, dates) }], period) == words
+}
+
 test "a listing names each date, and has no exceptions" {
   period = year_2027()
   days =
