@@ -51,6 +51,8 @@ test "holiday sets are found" {
     == "Runs Sat & Sun; also Wednesdays during school holidays"
   expect footnote(["+12345 2027-02-01..2027-10-31", "- {school_holidays}", "+ 2027-06-05"])
     == "Runs Mon–Fri in Feb–Oct; not during school holidays; also 5 Jun"
+  expect footnote(["+6 2027-06-05..2027-09-25", "+ {school_holidays}"])
+    == "Runs Saturdays in Jun–Sep; also daily during school holidays"
 }
 
 const public_holidays = "2026-12-25..2026-12-26 2027-01-01 2027-03-28..2027-03-29 2027-04-27 2027-05-06 2027-05-16..2027-05-17"

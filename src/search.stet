@@ -1,7 +1,7 @@
 // Looks for a short way to describe a set of days. It only chooses among drafts, each of which is
 // then corrected, so nothing here has to be right for a footnote to be true.
 import arrays
-import ./clauses { Clause, Span, describes, running_days, whole_period }
+import ./clauses { Clause, Span, daily, describes, running_days, whole_period }
 import ./corrections { corrected }
 import ./holidays { HolidaySet }
 import ./periods { Period }
@@ -18,7 +18,7 @@ pub fn best_wording(days: [Bool], period: Period, sets: [HolidaySet]) -> List<Cl
 }
 
 fn best_draft(days: [Bool], period: Period, sets: [HolidaySet]) -> List<Clause> {
-  starts = starting_points(days, period)
+  starts = starting_points(days, period, sets)
   var best = starts[0], visited = Set<List<Clause>>()
   for start in starts {
     var current = start
@@ -31,10 +31,10 @@ fn best_draft(days: [Bool], period: Period, sets: [HolidaySet]) -> List<Clause> 
   best.draft
 }
 
-// A search can get stuck on a draft that no single change improves, so it starts from a few:
-// nothing, and the best and the widest weekly pattern, both all year and from the first running day
-// to the last.
-fn starting_points(days: [Bool], period: Period) -> List<Candidate> {
+// A search can get stuck on a draft that no single change improves, so it starts from a few. They
+// are nothing, the best opening clause, and the best and the widest weekly pattern, both all year
+// and from the first running day to the last.
+fn starting_points(days: [Bool], period: Period, sets: [HolidaySet]) -> List<Candidate> {
   var starts: List<Candidate> = [scored([], days, period)]
   first = days.find(true) else return starts
   last = days.find_last_where(runs => runs) else return starts
@@ -44,6 +44,15 @@ fn starting_points(days: [Bool], period: Period) -> List<Candidate> {
     if weekly.first() is some(widest) { starts.push(widest) }
   }
 
+  // An opening may cost more than it saves at first, since it turns the other dates into
+  // exceptions. One that's only dates is left out, as the start from nothing already covers it.
+  openings = neighbors([], days, period, sets)
+    .filter(
+      draft => draft[0].runs and (draft[0].weekdays != daily or draft[0].holidays is not none)
+    )
+    .map(draft => scored(draft, days, period))
+
+  if openings.min_by(candidate => candidate.score) is some(best) { starts.push(best) }
   starts
 }
 
