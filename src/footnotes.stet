@@ -8,13 +8,18 @@ import ./wording
 
 pub data Footnote { clauses: List<Clause>, text: Text }
 
+// The footnote means exactly these days, reads back as them, and scores no worse than their list.
+pub spec fn suits(footnote: Footnote, days: [Bool], period: Period, sets: [HolidaySet]) -> Bool {
+  describes(footnote.clauses, period, days)
+    and footnote.text == wording.text(footnote.clauses, period)
+    and reading.read(footnote.text, period, sets) == days
+    and wording.score(footnote.clauses, period) <= wording.score(listing(days), period)
+}
+
 pub fn write(days: [Bool], period: Period, sets: [HolidaySet]) -> Footnote {
   require days.size == period.size()
 
-  claim describes(result.clauses, period, days)
-  claim result.text == wording.text(result.clauses, period)
-  claim reading.read(result.text, period, sets) == days
-  claim wording.score(result.clauses, period) <= wording.score(listing(days), period)
+  claim suits(result, days, period, sets)
 
   found = search.best_wording(days, period, sets)
   listed = listing(days)

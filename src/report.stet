@@ -9,14 +9,43 @@ import ./wording
 data Row { train: Text, symbol: Text, footnote: Footnote }
 
 fn rows(timetable: Timetable) -> List<Row> {
+  spec trains = timetable.trains
+  claim result.size == trains.size
+  claim every at, row in result {
+    row.train == trains[at].name
+      and footnotes.suits(row.footnote, trains[at].days, timetable.period, timetable.holidays)
+  }
+
+  claim every i, a in result {
+    every j, b in result { (a.symbol == b.symbol) == (trains[i].days == trains[j].days) }
+  }
+
+  // A passenger who has learned what a symbol means is never misled by it on another train.
+  claim every a in result {
+    every b in result {
+      (a.symbol == b.symbol) == (a.footnote.text == b.footnote.text)
+    }
+  }
+
   train_symbols = symbols.assign(timetable.trains)
   var written = Map<DaySet, Footnote>(), out = List<Row>()
   for at, train in timetable.trains {
-    footnote = written.get_or_insert_by(
-      train.days,
-      () => footnotes.write(train.days, timetable.period, timetable.holidays),
-    )
-    out.push(Row { train: train.name, symbol: train_symbols[at], footnote })
+    invariant out.size == at
+    invariant every days, footnote in written {
+      footnotes.suits(footnote, days, timetable.period, timetable.holidays)
+    }
+
+    invariant every i, row in out {
+      row.train == trains[i].name
+        and row.symbol == train_symbols[i]
+        and written.get(trains[i].days) == row.footnote
+    }
+
+    if not written.has(train.days) {
+      written[train.days] = footnotes.write(train.days, timetable.period, timetable.holidays)
+    }
+
+    out.push(Row { train: train.name, symbol: train_symbols[at], footnote: written[train.days] })
   }
 
   out
