@@ -78,3 +78,14 @@ test "any days in any short period get a footnote that reads back" (first: Date,
   expect reading.read(written.text, period, []) == days
   expect wording.score(written.clauses, period) <= wording.score(listing(days), period)
 }
+
+test "a holiday set's name reads back, even if it looks like other words" (any_name: Text) {
+  name = each(any_name, "Mon", "in May, 5", "on  two spaces", "Sinterklaas–Kerst & co", "daily")
+  if name.has(';') { return }  // The planners' file can't have such a name.
+
+  period = year_2027()
+  set = HolidaySet { name, spans: spans(period, school_holidays) }
+  days = running_days([Clause { runs: true, spans: set.spans }], period)
+  expect reading.read("Runs daily during {name}", period, [set]) == days
+  expect reading.read(write(days, period, [set]).text, period, [set]) == days
+}
