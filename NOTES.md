@@ -14,3 +14,18 @@ The spec is a brief, so these were decided without the owner.
 3. A footnote never scores worse than simply listing its dates.
 4. Every train gets one footnote, and none of its dates is silently dropped.
 5. The weekdays and months in a footnote are those of the real calendar.
+
+## Other rules that a user would notice
+- Symbols run from A to Z, then AA, AB and so on, in order of first use. Adding a train can change later trains' symbols.
+- Every train gets a footnote, even one that runs daily, or never ("Does not run").
+- One mistake refuses the whole file, and only the first one found is reported.
+- A train's date outside the period is a mistake. A holiday outside the period is left out.
+- A repeated date counts once.
+- Two trains, or two holiday sets, can't have the same name, whatever its case.
+- A name can't have control characters, and a holiday set's can't have a semicolon. Otherwise it's printed as given.
+- The public holidays are New Year's Day, Easter Sunday and Monday, King's Day, Ascension Day, Whit Sunday and Monday, and 25 and 26 December, by today's rules in every year. Good Friday and Liberation Day aren't among them.
+- The key gives the dates of just those holiday sets that a footnote mentions.
+- A month carries its year only if the period has that month twice.
+- Weekdays apply to all the dates that follow them, up to the next semicolon.
+- Seasons come first in a footnote, then holiday sets, then the remaining exceptions.
+- The plain list of dates names each month once ("Runs 1, 8 May, 2 Jun"), has no exceptions, and wins a tie.
