@@ -44,11 +44,7 @@ pub fn running_days(clauses: [Clause], period: Period) -> DaySet {
   claim describes(clauses, period, result)
 
   var days = period.no_days()
-  for done, clause in clauses {
-    invariant describes(clauses[..done], period, days)
-
-    apply(clause, period, edit days)
-  }
+  for clause in clauses { apply(clause, period, edit days) }
 
   days
 }

@@ -26,12 +26,12 @@ fn wrong_spans(drafted: [Bool], days: [Bool], runs: Bool, period: Period) -> Lis
 
   var spans = List<Span>(), start = 0
   while start < days.size {
+    // The spans so far do no harm, and they mend every wrong day before `start`.
     invariant all_are(runs, spans, days)
     invariant mends_before(start, spans, drafted, days, runs)
 
     var end = start, wrong: Span? = none
     while end < days.size and days[end] == runs {
-      invariant start <= end <= days.size
       invariant every at in start..end { days[at] == runs }
       invariant if wrong is some(span) { start <= span.first and span.last < end }
       invariant every at in start..end {
