@@ -14,6 +14,12 @@ pub type Weekdays = [Bool; 7]
 
 pub const daily: Weekdays = [true; 7]
 
+pub fn weekdays_where(is_wanted: fn(Weekday) -> Bool) -> Weekdays {
+  var weekdays = [false; 7]
+  for weekday in 0..7 { weekdays[weekday] = is_wanted(weekday) }
+  weekdays
+}
+
 pub data Clause {
   runs: Bool,
   weekdays: Weekdays = daily,

@@ -1,4 +1,4 @@
-import arrays
+import ./clauses { weekdays_where }
 import ./samples { date, dates_of, sample_holidays, year_2027 }
 
 fn dates_in(footnote: Str) -> Text? {
@@ -78,7 +78,7 @@ test "any clauses read back as the days that they mean" (
 test "every choice of weekdays reads back" {
   period = year_2027()
   for bits in 1..128 {
-    weekdays = arrays.map([0, 1, 2, 3, 4, 5, 6], day => ((bits >> day) & 1) == 1)
+    weekdays = weekdays_where(day => ((bits >> day) & 1) == 1)
     clauses = [Clause { runs: true, weekdays, spans: [whole_period(period)] }]
     expect read(wording.text(clauses, period), period, []) == running_days(clauses, period)
   }

@@ -1,7 +1,6 @@
 // Helpers that the tests share.
-import arrays
 import time { Date }
-import ./clauses { Span, Weekdays }
+import ./clauses { Span, Weekdays, weekdays_where }
 import ./holidays { HolidaySet }
 import ./periods { DaySet, Period }
 
@@ -35,7 +34,7 @@ pub fn sample_holidays(period: Period) -> List<HolidaySet> {
 
 // Reads "12345" as Monday to Friday.
 pub fn weekdays(digits: Str) -> Weekdays {
-  arrays.map(["1", "2", "3", "4", "5", "6", "7"], digit => digits.contains(digit))
+  weekdays_where(weekday => digits.contains("{weekday + 1}"))
 }
 
 pub fn dates_of(period: Period, days: DaySet) -> Text {

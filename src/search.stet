@@ -1,7 +1,6 @@
 // Looks for a short way to describe a set of days. It only chooses among drafts, each of which is
 // then corrected, so nothing here has to be right for a footnote to be true.
-import arrays
-import ./clauses { Clause, Span, daily, describes, running_days, whole_period }
+import ./clauses { Clause, Span, daily, describes, running_days, weekdays_where, whole_period }
 import ./corrections { corrected }
 import ./holidays { HolidaySet }
 import ./periods { Period }
@@ -110,7 +109,7 @@ fn holiday_clauses(runs: Bool, at_stake: [Stake], set: HolidaySet) -> List<Claus
     if set.has(stake.at) { gains[stake.weekday] += stake.gain }
   }
 
-  helpful = arrays.map(gains, gain => gain > 0)
+  helpful = weekdays_where(weekday => gains[weekday] > 0)
   if not helpful.has(true) { return [] }
   whole = Clause { runs, spans: set.spans, holidays: set.name }
   [whole, Clause { ..whole, weekdays: helpful }]
@@ -152,7 +151,7 @@ fn weekly_patterns(days: [Bool], season: Span, period: Period) -> List<Clause> {
   thresholds.dedup()
   thresholds.map(threshold => Clause {
     runs: true,
-    weekdays: arrays.map(counts, count => count >= threshold),
+    weekdays: weekdays_where(weekday => counts[weekday] >= threshold),
     spans: [season],
   })
 }
