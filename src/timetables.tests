@@ -1,4 +1,4 @@
-import ./samples { dates_of, spans }
+import ./samples { date, dates_of, spans }
 
 const period_line = "period: 2026-12-13..2027-12-11\n"
 
@@ -71,4 +71,107 @@ test "a damaged file is read or refused, with no panic" (position: u16, new_byte
   index = Int(position) % input.size
   if new_byte is some(byte) { input[index] = byte } else { input.truncate(index) }
   _ = parse(input.utf8_lossy()) catch _ { return }
+}
+
+// What may come between two dates. The comments have dates and headings, which mustn't count.
+table Gap            | text: Str {
+  space              | " "
+  comma              | ","
+  comma_and_space    | ", "
+  tab                | "\t"
+  new_line           | "\n"
+  windows_line       | ",\r\n  "
+  blank_line         | " \n\n\t"
+  comment            | "\n# 2027-01-01..2027-01-31\n"
+  heading_in_comment | "\r\n  # train 9: 2027-01-01\r\n"
+}
+
+table NameStem   | text: Str {
+  plain          | "IC"
+  with_colon     | "the 08:15"
+  like_a_heading | "train holidays"
+  like_a_comment | "# é"
+  with_date      | "Extra 2027-01-01"
+}
+
+data DrawnRange { gap: Gap, start: u16, extra_days: u8? }
+data DrawnEntry { is_train: Bool, stem: NameStem, ranges: List<DrawnRange> }
+data DrawnFile { start: u16, days_short: u16, entries: List<DrawnEntry>, ends_line: Bool }
+
+fn DrawnFile.dates(self) -> List<Date> {
+  first = shifted(date("2020-01-01"), @start)
+  first.through(shifted(first, 370 - Int(@days_short) % 371))
+}
+
+fn shifted(from: Date, days: Int) -> Date {
+  from.plus_days(days) else panic("that's before the year 9999")
+}
+
+// A train's ranges stay in the period. A holiday set's may stick out at either end.
+fn DrawnEntry.dates_in(self, range: DrawnRange, period: [Date]) -> List<Date> {
+  margin = if @is_train { 0 } else { 10 }
+  room = period.size + 2 * margin
+  start = Int(range.start) % room
+  end = min(start + Int(range.extra_days else 0), room - 1)
+  shifted(period[0], start - margin).through(shifted(period[0], end - margin))
+}
+
+fn DrawnFile.text(self) -> Text {
+  period = @dates()
+  var text = "period: {period[0]}..{period[period.size - 1]}"
+  for index, entry in @entries {
+    text.add("\n{if entry.is_train { "train" } else { "holidays" }} {entry.stem.text} {index}:")
+    for range in entry.ranges {
+      dates = entry.dates_in(range, period)
+      text.add("{range.gap.text}{dates[0]}")
+      if range.extra_days is not none { text.add("..{dates[dates.size - 1]}") }
+    }
+  }
+
+  if @ends_line { text + "\n" } else { text }
+}
+
+test "each train and holiday set gets just the dates that were written for it" (file: DrawnFile) {
+  period = file.dates()
+  var trains = List<Train>(), sets = List<Train>()
+  for index, entry in file.entries {
+    written = Set.of(entry.ranges.flat_map(range => entry.dates_in(range, period)))
+    expected = Train {
+      name: "{entry.stem.text} {index}",
+      days: period.map(day => written.has(day)),
+    }
+
+    if entry.is_train { trains.push(expected) } else { sets.push(expected) }
+  }
+
+  timetable = parse(file.text())
+  expect timetable.period.days.map(day => day.date) == period
+  expect timetable.trains == trains
+  expect sets == timetable.holidays[1..].map(set => Train {
+    name: set.name,
+    days: List.filled_by(period.size, at => set.has(at)),
+  })
+}
+
+test "one date outside the period gets the file refused, wherever it's written" (
+  file: DrawnFile,
+  gap: Gap,
+  later_gap: Gap,
+  distance: u8,
+) {
+  period = file.dates()
+  early = shifted(period[0], -1 - Int(distance))
+  late = shifted(period[period.size - 1], 1 + Int(distance))
+  (written, stray) = each(
+    ("{early}", early),
+    ("{late}", late),
+    ("{early}..{period[0]}", early),
+    ("{period[0]}..{late}", late),
+    ("{early}..{late}", early),
+  )
+
+  before = "{file.text()}\ntrain stray: {period[0]}{gap.text}"
+  expect parse("{before}{written}{later_gap.text}{period[0]}\ntrain last:") fails Mistake(found)
+    and found
+      == Mistake { line_number: before.count("\n") + 1, message: "{stray} is outside the period" }
 }
