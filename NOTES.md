@@ -23,6 +23,8 @@ The spec is a brief, so these were decided without the owner.
 - A repeated date counts once.
 - Two trains, or two holiday sets, can't have the same name, whatever its case.
 - A name can't have control characters, and a holiday set's can't have a semicolon. Otherwise it's printed as given.
+- A name may have a colon, but no date after it. So a second heading, or a remark with a colon, on a line of dates is a mistake.
+- Lines end in LF or CR LF. Any other line break inside a line is a mistake, even in a comment.
 - The public holidays are New Year's Day, Easter Sunday and Monday, King's Day, Ascension Day, Whit Sunday and Monday, and 25 and 26 December, by today's rules in every year. Good Friday and Liberation Day aren't among them.
 - The key gives the dates of just those holiday sets that a footnote mentions.
 - A month carries its year only if the period has that month twice.

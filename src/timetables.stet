@@ -51,6 +51,10 @@ fn parse_entries(text: Str) -> List<Entry> {
   for index, whole_line in text.trim_prefix("\u{feff}").lines() {
     line_number = index + 1
     line = whole_line.trim()
+    if line.chars.any(is_line_break) {
+      fail Mistake { line_number, message: "there's a line break that isn't LF or CR LF" }
+    }
+
     if line.is_empty() or line.starts_with("#") { continue }
 
     // A name may have a colon, as in "the 08:15", but a date never does.
@@ -58,6 +62,10 @@ fn parse_entries(text: Str) -> List<Entry> {
     if after_colon is not none {
       keyword = before_colon.words().first() else ""
       name = unicode.trim(before_colon.trim_prefix(keyword))
+      if hides_dates(name) {
+        fail Mistake { line_number, message: "there's another \":\" after the dates" }
+      }
+
       entries.push(Entry { line_number, keyword, name, ranges: [] })
     }
 
@@ -68,6 +76,18 @@ fn parse_entries(text: Str) -> List<Entry> {
   }
 
   entries
+}
+
+// An editor may start a new line at any of these, and a comment would then hide that line's dates.
+fn is_line_break(c: Char) -> Bool {
+  c is '\r' | '\u{b}' | '\u{c}' | '\u{85}' | '\u{2028}' | '\u{2029}'
+}
+
+// In "train 1: 2027-01-04 # was: 2027-01-05", the first date would pass for part of the name. It
+// may be mistyped too, so this only looks for a year and a month.
+fn hides_dates(name: Str) -> Bool {
+  (_, some(after_colon)) = name.cut(':') else return false
+  after_colon.bytes.map(byte => if byte.is_digit() { '0' } else { byte }).contains("0000-00-")
 }
 
 const separators = ascii_set(" \t,")

@@ -175,3 +175,74 @@ test "one date outside the period gets the file refused, wherever it's written" 
     and found
       == Mistake { line_number: before.count("\n") + 1, message: "{stray} is outside the period" }
 }
+
+test "dates can't hide in a name, before a second colon" {
+  line = each(
+    "train 1: 2027-01-01 2027-01-02 train 2: 2027-03-03",
+    "train 1: 2027-01-01 # was: 2027-03-03",
+    "train 1:2027-01-01:2027-03-03",
+    "train the 08:15: 2027-01-01..2027-01-05:",
+    "train 1: 2027-01-0: 2027-03-03",
+    "holidays fair: 2027-01-01 train 2: 2027-03-03",
+  )
+
+  expect parse(period_line + line) fails Mistake(found)
+    and found == Mistake { line_number: 2, message: "there's another \":\" after the dates" }
+}
+
+test "a comment can't hide the next line behind a line break of another kind" {
+  line_break = each("\r", "\u{b}", "\u{c}", "\u{85}", "\u{2028}", "\u{2029}")
+  expect parse(period_line + "train 1:\n# extra{line_break}2027-03-03\n") fails Mistake(found)
+    and found == Mistake { line_number: 3, message: "there's a line break that isn't LF or CR LF" }
+}
+
+// The dates that a planner would see under each train: all that follows the first colon of its
+// heading, up to the next heading, except for lines that start with "#".
+fn dates_seen(text: Str) -> List<Set<Date>> {
+  var trains = List<Set<Date>>(), is_in_train = false
+  for line in text.replace("\r", "\n").split('\n').map(line => line.trim()) {
+    if line.starts_with("#") { continue }
+    (_, after_colon) = line.cut(':')
+    if after_colon is not none {
+      is_in_train = line.starts_with("train")
+      if is_in_train { trains.push(Set()) }
+    }
+
+    if not is_in_train { continue }
+    rest = (after_colon else line).bytes
+    for at in 0..rest.size {
+      first = Date.parse(rest[at..].first_items(10)) else continue
+      end = rest[at + 10..].strip_prefix("..") else rest[at..]
+      trains[trains.size - 1].extend(first.through(Date.parse(end.first_items(10)) else first))
+    }
+  }
+
+  trains
+}
+
+test "after any one slip of the keyboard, no date is lost unless the file is refused" {
+  sample = """
+    period: 2027-01-01..2027-01-31
+    train the 08:15: 2027-01-01,2027-01-03..2027-01-05
+    # note
+      2027-01-07 2027-01-09
+    holidays fair: 2027-01-11
+    train 2: 2027-01-13
+    train 3: 2027-01-15
+    """
+
+  var accepted = 0
+  for at in 0..sample.size {
+    for typed in ["", " ", ":", "#", ",", ".", "1", "\n", "\r"] {
+      for overwritten in 0..=1 {
+        text = sample[..at] + typed + sample[at + overwritten..]
+        timetable = parse(text) catch _ { continue }
+        expect timetable.trains.map(train => dates_of(timetable.period, train.days))
+          == dates_seen(text).map(dates => dates.keys().sorted().map(day => "{day}").join(" "))
+        accepted += 1
+      }
+    }
+  }
+
+  expect accepted > sample.size
+}
