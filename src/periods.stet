@@ -13,6 +13,11 @@ pub data Day {
 }
 
 pub type Period { pub readonly days: List<Day> } where days.size > 0
+  // No date is skipped or repeated, and each has its real weekday.
+  claim every at, day in @days {
+    time.epoch_day(day.date) == time.epoch_day(@days[0].date) + at
+  }
+  claim every day in @days { day.weekday + 1 == time.weekday_of(day.date) }
 
 // A set of a period's days, with one Bool for each of them.
 pub type DaySet = List<Bool>
@@ -35,21 +40,33 @@ fn shape_of(month: YearMonth) -> MonthShape {
 }
 
 pub fn Period.between(first: Date, last: Date) -> Period {
+  claim if succeeds {
+    result.days[0].date == first and result.days.last()?.date == last
+  }
+
   if last < first { fail PeriodProblem.backwards }
   if time.days_between(first, last) >= max_days { fail PeriodProblem.too_long }
 
   months = first.year_month().through(last.year_month())
-  var days = List<Day>()
-  for month in months {
-    shape = shape_of(month)
-    needs_year = months.count(other => other.month == month.month) > 1
-    for number in 1..=shape.length {
-      date = month.first_day().with_day(number)
-      if first <= date <= last {
-        weekday = (shape.first_weekday + number - 1) % 7
-        days.push(Day { date, weekday, ends_month: number == shape.length, needs_year })
-      }
+  var days = List<Day>(), month = first.year_month()
+  var shape = shape_of(month)
+  for date in first.through(last) {
+    invariant shape.first_weekday + 1 == time.weekday_of(month.first_day())
+    invariant every day in days { day.weekday + 1 == time.weekday_of(day.date) }
+
+    if date.year_month() != month {
+      month = date.year_month()
+      shape = shape_of(month)
     }
+
+    prove time.epoch_day(date) == time.epoch_day(month.first_day()) + date.day - 1
+    prove (shape.first_weekday + date.day - 1) % 7 + 1 == time.weekday_of(date)
+    days.push(Day {
+      date,
+      weekday: (shape.first_weekday + date.day - 1) % 7,
+      ends_month: date.day == shape.length,
+      needs_year: months.count(other => other.month == date.month) > 1,
+    })
   }
 
   Period { days }
@@ -61,6 +78,9 @@ pub fn Period.no_days(self) -> DaySet { List.filled(@size(), false) }
 
 // Returns none for a date outside the period.
 pub fn Period.position(self, date: Date) -> Size? {
+  claim (result is not none) == (@days[0].date <= date <= @days[@days.size - 1].date)
+  claim if result is some(at) { at < @days.size and @days[at].date == date }
+
   at = time.days_between(@days[0].date, date)
   if 0 <= at < @size() { at } else { none }
 }
