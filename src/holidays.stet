@@ -6,6 +6,10 @@ import ./periods { Day, Period }
 pub data HolidaySet { name: Text, spans: List<Span> }
 
 pub fn HolidaySet.of(take name: Text, days: [Bool]) -> HolidaySet {
+  claim result.name == old name
+  claim every span in result.spans { span.last < days.size }
+  claim every at, is_holiday in days { result.has(at) == is_holiday }
+
   var spans = List<Span>()
   for at, is_holiday in days {
     if not is_holiday { continue }
@@ -20,6 +24,12 @@ pub fn HolidaySet.of(take name: Text, days: [Bool]) -> HolidaySet {
 }
 
 pub fn HolidaySet.has(self, at: Size) -> Bool { @spans.any(span => span.has(at)) }
+
+pub spec fn have_distinct_names(sets: [HolidaySet]) -> Bool {
+  every i, a in sets {
+    every j, b in sets { i == j or a.name != b.name }
+  }
+}
 
 pub const public_holidays_name: Str = "public holidays"
 

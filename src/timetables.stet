@@ -18,14 +18,68 @@ pub data Mistake { line_number: Int, message: Text }
 type Entry { line_number: Int, keyword: Str, name: Str, ranges: List<Range> }
 
 // A single date is a range of one day.
-type Range { line_number: Int, first: Date, last: Date }
+type Range { line_number: Int, first: Date, last: Date } where first <= last
+
+spec fn lists(entry: Entry, date: Date) -> Bool {
+  any range in entry.ranges { range.first <= date <= range.last }
+}
+
+// The entry lists no date outside the period, and `days` are just the dates that it lists.
+spec fn has_dates_of(days: [Bool], entry: Entry, period: Period) -> Bool {
+  is_inside(entry, period)
+    and days.size == period.days.size
+    and every at in 0..days.size { days[at] == lists(entry, period.days[at].date) }
+}
+
+spec fn is_inside(entry: Entry, period: Period) -> Bool {
+  every range in entry.ranges {
+    period.days[0].date <= range.first and range.last <= period.days[period.days.size - 1].date
+  }
+}
+
+// Each "train" entry has become one train, in order, with its name and its dates.
+spec fn are_trains_of(trains: [Train], entries: [Entry], period: Period) -> Bool {
+  written = entries.filter(entry => entry.keyword == "train")
+  trains.size == written.size and every at, train in trains {
+    train.name == written[at].name and has_dates_of(train.days, written[at], period)
+  }
+}
+
+// The set has the entry's name, and just those of its dates that are in the period.
+spec fn is_set_of(set: HolidaySet, entry: Entry, period: Period) -> Bool {
+  set.name == entry.name and every at, day in period.days { set.has(at) == lists(entry, day.date) }
+}
+
+spec fn has_sets_of(sets: [HolidaySet], entries: [Entry], period: Period) -> Bool {
+  every entry in entries {
+    if entry.keyword == "holidays" {
+      any set in sets { is_set_of(set, entry, period) }
+    }
+  }
+}
 
 pub fn parse(text: Str) -> Timetable {
+  claim if succeeds {
+    are_trains_of(result.trains, parse_entries(text), result.period)
+  }
+
+  claim if succeeds {
+    has_sets_of(result.holidays, parse_entries(text), result.period)
+  }
+
+  claim if succeeds { holidays.have_distinct_names(result.holidays) }
+
   entries = parse_entries(text)
   period = parse_period(entries)
   var trains = List<Train>(), train_names = Set<Text>()
   var sets = List<HolidaySet>(), set_names = Set<Text>()
-  for entry in entries[1..] {
+  for index in 1..entries.size {
+    invariant are_trains_of(trains, entries[..index], period)
+    invariant has_sets_of(sets, entries[..index], period)
+    invariant holidays.have_distinct_names(sets)
+    invariant every set in sets { set_names.has(unicode.name_key(set.name)) }
+
+    entry = entries[index]
     match entry.keyword {
       "train" => trains.push(Train {
         name: new_name(entry, edit train_names),
@@ -37,7 +91,7 @@ pub fn parse(text: Str) -> Timetable {
     }
   }
 
-  if not set_names.has(holidays.public_holidays_name) {
+  if not set_names.has(unicode.name_key(holidays.public_holidays_name)) {
     sets.insert(0, holidays.public_holidays(period))
   }
 
@@ -133,6 +187,8 @@ fn new_name(entry: Entry, edit taken: Set<Text>) -> Text {
 
 // The same list of holidays may serve several timetables, so its dates can lie outside the period.
 fn holiday_set(entry: Entry, edit taken: Set<Text>, period: Period) -> HolidaySet {
+  claim if succeeds { is_set_of(result, entry, period) }
+
   name = new_name(entry, edit taken)
   if name.has(';') {
     fail entry.mistake("the name has a \";\", which would split a footnote")
@@ -143,6 +199,9 @@ fn holiday_set(entry: Entry, edit taken: Set<Text>, period: Period) -> HolidaySe
 }
 
 fn running_days(entry: Entry, period: Period) -> DaySet {
+  claim succeeds == is_inside(entry, period)
+  claim if succeeds { has_dates_of(result, entry, period) }
+
   var days = period.no_days()
   for range in entry.ranges {
     first = position(range.first, range.line_number, period)
