@@ -2,6 +2,7 @@
 // or doesn't, on some days. Where two disagree, the later one holds.
 import ./months { Weekday }
 import ./periods { DaySet, Period }
+import ./plain_lists { running_positions }
 
 // The days from one position in the period to another, including both.
 pub data Span { first: Size, last: Size } where first <= last
@@ -70,14 +71,34 @@ fn apply(clause: Clause, period: Period, edit days: DaySet) {
   }
 }
 
+// The clause only says that the train runs on some single dates.
+pub spec fn is_list(clause: Clause) -> Bool {
+  clause.runs and clause.weekdays == daily and clause.holidays is none and are_single(clause.spans)
+}
+
+pub spec fn are_single(spans: [Span]) -> Bool {
+  every span in spans { span.first == span.last }
+}
+
+pub spec fn starts(spans: [Span]) -> [Int] { spans.map(span => Int(span.first)) }
+
 // The plainest wording, which names every date by itself.
 pub fn listing(days: [Bool]) -> List<Clause> {
   claim every at, runs in days {
     every weekday in 0..7 { runs_on(result, weekday, at) == runs }
   }
 
+  claim if running_positions(days).is_empty() {
+    result.is_empty()
+  } else {
+    result is [clause] and is_list(clause) and starts(clause.spans) == running_positions(days)
+  }
+
   var spans = List<Span>()
   for at, runs in days {
+    invariant are_single(spans)
+    invariant starts(spans) == range_list(0, at).filter(i => days[i])
+
     if runs { spans.push(Span { first: at, last: at }) }
   }
 

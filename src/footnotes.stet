@@ -2,6 +2,7 @@
 import ./clauses { Clause, describes, listing }
 import ./holidays { HolidaySet }
 import ./periods { Period }
+import ./plain_lists { plain_list }
 import ./reading
 import ./search
 import ./wording
@@ -14,6 +15,8 @@ pub spec fn suits(footnote: Footnote, days: [Bool], period: Period, sets: [Holid
     and footnote.text == wording.text(footnote.clauses, period)
     and reading.read(footnote.text, period, sets) == days
     and wording.score(footnote.clauses, period) <= wording.score(listing(days), period)
+    and footnote.text.char_count() + 5 * wording.exceptions_in(footnote.clauses)
+      <= plain_list(days, period).size
 }
 
 pub fn write(days: [Bool], period: Period, sets: [HolidaySet]) -> Footnote {

@@ -18,6 +18,16 @@ pub type Period { pub readonly days: List<Day> } where days.size > 0
     time.epoch_day(day.date) == time.epoch_day(@days[0].date) + at
   }
   claim every day in @days { day.weekday + 1 == time.weekday_of(day.date) }
+  claim every day in @days {
+    day.needs_year == has_month_twice(@days[0].date, @days[@days.size - 1].date, day.date)
+  }
+
+// The dates from `first` to `last` reach into the same month of the year before, or the year after.
+pub spec fn has_month_twice(first: Date, last: Date, date: Date) -> Bool {
+  month_number(first) <= month_number(date) - 12 or month_number(date) + 12 <= month_number(last)
+}
+
+spec fn month_number(date: Date) -> Int { date.year * 12 + date.month }
 
 // A set of a period's days, with one Bool for each of them.
 pub type DaySet = List<Bool>
@@ -47,12 +57,12 @@ pub fn Period.between(first: Date, last: Date) -> Period {
   if last < first { fail PeriodProblem.backwards }
   if time.days_between(first, last) >= max_days { fail PeriodProblem.too_long }
 
-  months = first.year_month().through(last.year_month())
   var days = List<Day>(), month = first.year_month()
   var shape = shape_of(month)
   for date in first.through(last) {
     invariant shape.first_weekday + 1 == time.weekday_of(month.first_day())
     invariant every day in days { day.weekday + 1 == time.weekday_of(day.date) }
+    invariant every day in days { day.needs_year == has_month_twice(first, last, day.date) }
 
     if date.year_month() != month {
       month = date.year_month()
@@ -65,10 +75,12 @@ pub fn Period.between(first: Date, last: Date) -> Period {
       date,
       weekday: (shape.first_weekday + date.day - 1) % 7,
       ends_month: date.day == shape.length,
-      needs_year: months.count(other => other.month == date.month) > 1,
+      needs_year: first.year_month().months_until(month) >= 12
+        or month.months_until(last.year_month()) >= 12,
     })
   }
 
+  prove days[0].date == first and days[days.size - 1].date == last
   Period { days }
 }
 

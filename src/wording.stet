@@ -1,7 +1,8 @@
 // Puts clauses into a passenger's words, and scores the words.
 import time { Date }
-import ./clauses { Clause, Span, Weekdays, daily, whole_period }
+import ./clauses { Clause, Span, Weekdays, are_single, daily, is_list, starts, whole_period }
 import ./periods { Day, Period }
+import ./plain_lists { date_at, first_dates, is_month_next, month_after, month_name }
 
 // An exception is harder to keep in mind than its few characters suggest.
 const exception_penalty = 5
@@ -20,16 +21,32 @@ pub const month_names: [Str; 12] = [
 
 // Lower is better.
 pub fn score(clauses: [Clause], period: Period) -> Int {
+  claim result == text(clauses, period).char_count() + 5 * exceptions_in(clauses)
+
   text(clauses, period).char_count() + exception_penalty * exception_count(clauses)
 }
 
 // Each date, range or holiday set after a "not" or an "also" is an exception.
+pub spec fn exceptions_in(clauses: [Clause]) -> Int {
+  if clauses.size <= 1 { return 0 }
+  last = clauses[clauses.size - 1]
+  exceptions_in(clauses[..clauses.size - 1])
+    + if last.holidays is not none { 1 } else { last.spans.size }
+}
+
 fn exception_count(clauses: [Clause]) -> Int {
+  claim result == exceptions_in(clauses)
+
   if clauses.is_empty() { return 0 }
   clauses[1..].sum(clause => if clause.holidays is none { clause.spans.size } else { 1 })
 }
 
 pub fn text(clauses: [Clause], period: Period) -> Text {
+  claim if clauses.is_empty() { result == "Does not run" }
+  claim if clauses is [clause] and is_list(clause) and not clause.spans.is_empty() {
+    result.bytes == "Runs ".bytes + list_words(clause.spans, period)
+  }
+
   if clauses.is_empty() { return "Does not run" }
 
   var parts = List<Text>()
@@ -41,7 +58,17 @@ pub fn text(clauses: [Clause], period: Period) -> Text {
   parts.join("; ")
 }
 
+// If the period has only one day, a list of that day is "daily".
+pub spec fn list_words(spans: [Span], period: Period) -> [u8] {
+  if period.days.size == 1 and spans is [span] and span.last == 0 { return "daily".bytes }
+  first_dates(spans.size, starts(spans), period)
+}
+
 fn clause_text(clause: Clause, period: Period) -> Text {
+  claim if is_list(clause) and not clause.spans.is_empty() {
+    result.bytes == list_words(clause.spans, period)
+  }
+
   if clause.holidays is none and clause.spans == [whole_period(period)] {
     return weekdays_text(clause.weekdays)
   }
@@ -124,8 +151,14 @@ fn in_same_month(a: Size, b: Size, period: Period) -> Bool {
 
 // Dates in the same month name it once, as in "3, 10, 17–19 May".
 pub fn spans_text(spans: [Span], period: Period) -> Text {
+  claim if are_single(spans) {
+    result.bytes == first_dates(spans.size, starts(spans), period)
+  }
+
   var out = ""
   for index, span in spans {
+    invariant if are_single(spans) { out.bytes == first_dates(index, starts(spans), period) }
+
     if index > 0 { out.add(", ") }
     first = period.days[span.first]
     last = period.days[span.last]
@@ -134,6 +167,12 @@ pub fn spans_text(spans: [Span], period: Period) -> Text {
       and in_same_month(span.first, next.first, period)
 
     month = if next_names_month { "" } else { " {month_text(last)}" }
+    prove if are_single(spans) {
+      next_names_month == is_month_next(index, starts(spans), period)
+    }
+
+    prove if are_single(spans) { month.bytes == month_after(index, starts(spans), period) }
+    prove if are_single(spans) { date_at(index, starts(spans), period) == first.date }
     out.add(match form_of(span, period) {
       :one_day => "{first.date.day}{month}"
       :within_month => "{first.date.day}–{last.date.day}{month}"
@@ -151,6 +190,8 @@ pub fn spans_text(spans: [Span], period: Period) -> Text {
 fn date_text(day: Day) -> Text { "{day.date.day} {month_text(day)}" }
 
 fn month_text(day: Day) -> Text {
+  claim result.bytes == month_name(day.date, day.needs_year)
+
   name = month_names[day.date.month - 1]
   if day.needs_year { "{name} {day.date.year}" } else { name }
 }
