@@ -7,6 +7,7 @@ import ./wording
 pub fn corrected(draft: [Clause], days: [Bool], period: Period) -> List<Clause> {
   require days.size == period.size()
   claim describes(result, period, days)
+  claim every clause in result { clause.holidays is none or draft.has(clause) }
 
   drafted = running_days(draft, period)
   missing = wrong_spans(drafted, days, true, period)

@@ -1,6 +1,6 @@
 // Chooses the words for one set of running days.
 import ./clauses { Clause, describes, listing }
-import ./holidays { HolidaySet }
+import ./holidays { HolidaySet, all_name_truly }
 import ./periods { Period }
 import ./plain_lists { plain_list }
 import ./reading
@@ -12,6 +12,7 @@ pub data Footnote { clauses: List<Clause>, text: Text }
 // The footnote means exactly these days, reads back as them, and scores no worse than their list.
 pub spec fn suits(footnote: Footnote, days: [Bool], period: Period, sets: [HolidaySet]) -> Bool {
   describes(footnote.clauses, period, days)
+    and all_name_truly(footnote.clauses, sets)
     and footnote.text == wording.text(footnote.clauses, period)
     and reading.read(footnote.text, period, sets) == days
     and wording.score(footnote.clauses, period) <= wording.score(listing(days), period)

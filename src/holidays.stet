@@ -1,6 +1,6 @@
 // Named sets of days, such as the school holidays, which a footnote can mention in place of dates.
 import time { Date }
-import ./clauses { Span }
+import ./clauses { Clause, Span }
 import ./periods { Day, Period }
 
 pub data HolidaySet { name: Text, spans: List<Span> }
@@ -29,6 +29,16 @@ pub spec fn have_distinct_names(sets: [HolidaySet]) -> Bool {
   every i, a in sets {
     every j, b in sets { i == j or a.name != b.name }
   }
+}
+
+// A clause that names a holiday set names one of these, and means just that set's dates.
+pub spec fn names_truly(clause: Clause, sets: [HolidaySet]) -> Bool {
+  name = clause.holidays else return true
+  any set in sets { set.name == name and set.spans == clause.spans }
+}
+
+pub spec fn all_name_truly(clauses: [Clause], sets: [HolidaySet]) -> Bool {
+  every clause in clauses { names_truly(clause, sets) }
 }
 
 pub const public_holidays_name: Str = "public holidays"

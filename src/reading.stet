@@ -14,6 +14,11 @@ pub fn read(footnote: Str, period: Period, sets: [HolidaySet]) -> DaySet? {
   running_days(clauses, period)
 }
 
+// Reads dates as the key gives them, with no verb or weekdays.
+pub fn read_dates(text: Str, period: Period) -> DaySet? {
+  running_days([Clause { runs: true, spans: try read_spans(text, period) }], period)
+}
+
 fn read_clause(text: Str, period: Period, sets: [HolidaySet]) -> Clause? {
   (verb, some(rest)) = text.cut(' ') else return none
   runs = match verb {

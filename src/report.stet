@@ -1,7 +1,10 @@
 // The page that the command prints: each train with its symbol and footnote, and then a key.
 import unicode
+import ./clauses { Span }
 import ./footnotes { Footnote }
-import ./periods { DaySet }
+import ./holidays { HolidaySet, have_distinct_names }
+import ./periods { DaySet, Period }
+import ./reading
 import ./symbols
 import ./timetables { Timetable }
 import ./wording
@@ -54,7 +57,8 @@ fn rows(timetable: Timetable) -> List<Row> {
 pub fn page(timetable: Timetable) -> Text {
   all_rows = rows(timetable)
   cells: List<List<Text>> = all_rows.map(row => [row.train, row.symbol, row.footnote.text])
-  unicode.format_table(cells, []) + "\n" + key(timetable) + holidays_key(timetable, all_rows)
+  holiday_lines = holidays_key(timetable, all_rows).map(entry => "{entry.name}: {entry.dates}\n")
+  unicode.format_table(cells, []) + "\n" + key(timetable) + holiday_lines.join("")
 }
 
 fn key(timetable: Timetable) -> Text {
@@ -65,14 +69,85 @@ fn key(timetable: Timetable) -> Text {
     + "Where two parts of a footnote disagree, the later one holds.\n"
 }
 
+data KeyEntry { name: Text, dates: Text }
+
+// The words read back as just the days in these spans.
+spec fn spells(dates: Str, spans: [Span], period: Period) -> Bool {
+  reading.read_dates(dates, period) is some(days)
+    and days.size == period.days.size
+    and every at in 0..days.size {
+      days[at] == any span in spans { span.first <= at <= span.last }
+    }
+}
+
+// Each holiday set that a footnote names is in the key, with the dates that the footnote means.
+spec fn explains(key: [KeyEntry], all_rows: [Row], period: Period) -> Bool {
+  every row in all_rows {
+    every clause in row.footnote.clauses {
+      if clause.holidays is some(name) {
+        any entry in key {
+          entry.name == name and spells(entry.dates, clause.spans, period)
+        }
+      }
+    }
+  }
+}
+
+spec fn has_each_name_once(key: [KeyEntry]) -> Bool {
+  every i, a in key {
+    every j, b in key { i == j or a.name != b.name }
+  }
+}
+
+spec fn mentions(all_rows: [Row], name: Str) -> Bool {
+  any row in all_rows {
+    any clause in row.footnote.clauses { clause.holidays is some(named) and named == name }
+  }
+}
+
 // Gives the dates of each holiday set that a footnote mentions, so that the page stands by itself.
-fn holidays_key(timetable: Timetable, all_rows: [Row]) -> Text {
-  var lines = ""
-  for set in timetable.holidays {
+fn holidays_key(timetable: Timetable, all_rows: [Row]) -> List<KeyEntry> {
+  proved require every row in all_rows {
+    holidays.all_name_truly(row.footnote.clauses, timetable.holidays)
+  }
+
+  claim explains(result, all_rows, timetable.period)
+  claim every entry in result { mentions(all_rows, entry.name) }
+  claim if have_distinct_names(timetable.holidays) { has_each_name_once(result) }
+
+  var entries = List<KeyEntry>()
+  for at, set in timetable.holidays {
+    invariant every entry in entries {
+      any i in 0..at { timetable.holidays[i].name == entry.name }
+    }
+
+    invariant if have_distinct_names(timetable.holidays) { has_each_name_once(entries) }
+    invariant every i in 0..at {
+      if mentions(all_rows, timetable.holidays[i].name) {
+        any entry in entries {
+          entry.name == timetable.holidays[i].name
+            and spells(entry.dates, timetable.holidays[i].spans, timetable.period)
+        }
+      }
+    }
+
     if all_rows.any(row => row.footnote.clauses.any(clause => clause.holidays == set.name)) {
-      lines.add("{set.name}: {wording.spans_text(set.spans, timetable.period)}\n")
+      entries.push(key_entry(set, timetable.period))
     }
   }
 
-  lines
+  entries
+}
+
+fn key_entry(set: HolidaySet, period: Period) -> KeyEntry {
+  claim result.name == set.name and spells(result.dates, set.spans, period)
+
+  dates = wording.spans_text(set.spans, period)
+
+  // As with a footnote, the words aren't proved, so they're read back.
+  if reading.read_dates(dates, period) != List.filled_by(period.size(), at => set.has(at)) {
+    panic("a holiday set doesn't read back as its dates")
+  }
+
+  KeyEntry { name: set.name, dates }
 }

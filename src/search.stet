@@ -2,7 +2,7 @@
 // then corrected, so nothing here has to be right for a footnote to be true.
 import ./clauses { Clause, Span, daily, describes, running_days, weekdays_where, whole_period }
 import ./corrections { corrected }
-import ./holidays { HolidaySet }
+import ./holidays { HolidaySet, all_name_truly }
 import ./periods { Period }
 import ./seasons { Stake }
 import ./wording
@@ -12,11 +12,14 @@ type Candidate { draft: List<Clause>, score: Int }
 pub fn best_wording(days: [Bool], period: Period, sets: [HolidaySet]) -> List<Clause> {
   require days.size == period.size()
   claim describes(result, period, days)
+  claim all_name_truly(result, sets)
 
   corrected(best_draft(days, period, sets), days, period)
 }
 
 fn best_draft(days: [Bool], period: Period, sets: [HolidaySet]) -> List<Clause> {
+  claim all_name_truly(result, sets)
+
   starts = starting_points(days, period, sets)
   var best = starts[0], visited = Set<List<Clause>>()
   for start in starts {
@@ -34,6 +37,8 @@ fn best_draft(days: [Bool], period: Period, sets: [HolidaySet]) -> List<Clause> 
 // are nothing, the best opening clause, and the best and the widest weekly pattern, both all year
 // and from the first running day to the last.
 fn starting_points(days: [Bool], period: Period, sets: [HolidaySet]) -> List<Candidate> {
+  claim every start in result { all_name_truly(start.draft, sets) }
+
   var starts: List<Candidate> = [scored([], days, period)]
   first = days.find(true) else return starts
   last = days.find_last_where(runs => runs) else return starts
@@ -57,6 +62,10 @@ fn starting_points(days: [Bool], period: Period, sets: [HolidaySet]) -> List<Can
 
 // Returns the best draft that's one change away, if it's better.
 fn improved(current: Candidate, days: [Bool], period: Period, sets: [HolidaySet]) -> Candidate? {
+  claim if all_name_truly(current.draft, sets) and result is some(better) {
+    all_name_truly(better.draft, sets)
+  }
+
   candidates = neighbors(current.draft, days, period, sets)
     .filter(draft => draft.is_empty() or draft[0].runs)  // A footnote can't open with "not".
     .map(draft => scored(draft, days, period))
@@ -73,6 +82,10 @@ fn neighbors(
   period: Period,
   sets: [HolidaySet],
 ) -> List<List<Clause>> {
+  claim if all_name_truly(draft, sets) {
+    every neighbor in result { all_name_truly(neighbor, sets) }
+  }
+
   var drafts = List<List<Clause>>()
 
   // Each gap is a range of the draft's clauses that a new clause may take the place of.
@@ -104,6 +117,8 @@ fn neighbors(
 
 // Proposes a holiday set as a whole, and on just the weekdays where it does more good than harm.
 fn holiday_clauses(runs: Bool, at_stake: [Stake], set: HolidaySet) -> List<Clause> {
+  claim every clause in result { clause.holidays == set.name and clause.spans == set.spans }
+
   var gains = [0; 7]
   for stake in at_stake {
     if set.has(stake.at) { gains[stake.weekday] += stake.gain }
@@ -142,6 +157,8 @@ fn scored(take draft: List<Clause>, days: [Bool], period: Period) -> Candidate {
 
 // Returns all the weekdays on which the train ever runs, then those without the rarest, and so on.
 fn weekly_patterns(days: [Bool], season: Span, period: Period) -> List<Clause> {
+  claim every clause in result { clause.holidays is none }
+
   var counts = [0; 7]
   for at, day in period.days {
     if days[at] { counts[day.weekday] += 1 }

@@ -19,6 +19,8 @@ type Fit { weekdays: Weekdays, spans: List<Span>, gain: Int }
 
 // `stakes` has to be in date order.
 pub fn propose(runs: Bool, stakes: [Stake], period: Period) -> List<Clause> {
+  claim every clause in result { clause.holidays is none }
+
   choices = weekday_choices(stakes)
   var proposals = List<Clause>()
   for price in prices {
