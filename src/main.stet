@@ -5,6 +5,7 @@
 import cli
 import io
 import system
+import ./layout
 import ./report
 import ./timetables
 
@@ -21,15 +22,41 @@ fn read_input(file: cli.FileOrDash?) -> List<u8> {
   reader.read_all()
 }
 
+fn print_lines(lines: [Text]) fails io.Error {
+  claim if succeeds { io.printed() == with_line_ends(lines) }
+
+  io.with_stdout(printer => for line in lines { printer("{line}\n") })
+}
+
+spec fn with_line_ends(lines: [Text]) -> [u8] { lines.flat_map(line => "{line}\n".bytes) }
+
 fn run(options: Options) {
+  // It parses just what it read, and prints that timetable's page and nothing else.
+  claim before timetables.parse(text) {
+    any read_input(_) returned input { text.bytes == input }
+  }
+
+  claim if succeeds {
+    any timetables.parse(_) returned timetable {
+      any layout.lines(page) returned lines {
+        report.is_page_of(page, timetable)
+          and layout.shows(lines, page)
+          and io.printed() == with_line_ends(lines)
+      }
+    }
+  }
+
+  // A file that's refused prints nothing.
+  claim if fails Failure.bad_input(_) { io.printed() == "".bytes }
+
   input = read_input(options.file) catch e { fail Failure.read_failed("{e}") }
   text = input.utf8() else fail Failure.bad_input("the input isn't UTF-8")
   timetable = timetables.parse(text) catch mistake {
     fail Failure.bad_input("line {mistake.line_number}: {mistake.message}")
   }
 
-  page = report.page(timetable)
-  io.with_stdout(printer => printer(page)) catch e {
+  lines = layout.lines(report.page(timetable))
+  print_lines(lines) catch e {
     fail Failure.write_failed("the output is incomplete: {e.text()}")
   }
 }
@@ -40,6 +67,10 @@ fn report_error(exit_code: u8, message: Str) -> u8 {
 }
 
 fn main() -> u8 {
+  claim not (run returned _)
+    or any layout.lines(_) returned lines { io.printed() == with_line_ends(lines) }
+  claim if run failed _ { result != 0 }
+
   options = cli.read<Options>("running-days") catch e { return cli.report(e) }
   run(options) catch failure {
     return match failure {

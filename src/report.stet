@@ -1,5 +1,4 @@
-// The page that the command prints: each train with its symbol and footnote, and then a key.
-import unicode
+// What the page says: each train with its symbol and footnote, and then a key.
 import ./clauses { Span }
 import ./footnotes { Footnote }
 import ./holidays { HolidaySet, have_distinct_names }
@@ -9,26 +8,54 @@ import ./symbols
 import ./timetables { Timetable }
 import ./wording
 
-data Row { train: Text, symbol: Text, footnote: Footnote }
+pub data Page { period: Period, rows: List<Row>, key: List<KeyEntry> }
+pub data Row { train: Text, symbol: Text, footnote: Footnote }
+pub data KeyEntry { name: Text, dates: Text }
 
-fn rows(timetable: Timetable) -> List<Row> {
-  spec trains = timetable.trains
-  claim result.size == trains.size
-  claim every at, row in result {
-    row.train == trains[at].name
-      and footnotes.suits(row.footnote, trains[at].days, timetable.period, timetable.holidays)
-  }
+pub spec fn is_page_of(page: Page, timetable: Timetable) -> Bool {
+  page.period == timetable.period
+    and are_rows_of(page.rows, timetable)
+    and have_one_symbol_per_footnote(page.rows)
+    and explains(page.key, page.rows, page.period)
+    and (every entry in page.key { mentions(page.rows, entry.name) })
+    and has_each_name_once(page.key)
+}
 
-  claim every i, a in result {
-    every j, b in result { (a.symbol == b.symbol) == (trains[i].days == trains[j].days) }
-  }
+pub fn page(timetable: Timetable) -> Page {
+  proved require have_distinct_names(timetable.holidays)
 
-  // A passenger who has learned what a symbol means is never misled by it on another train.
-  claim every a in result {
-    every b in result {
+  claim is_page_of(result, timetable)
+
+  all_rows = rows(timetable)
+  key = holidays_key(timetable, all_rows)
+  Page { period: timetable.period, rows: all_rows, key }
+}
+
+spec fn are_rows_of(all_rows: [Row], timetable: Timetable) -> Bool {
+  trains = timetable.trains
+  all_rows.size == trains.size
+    and (every at, row in all_rows {
+      row.train == trains[at].name
+        and footnotes.suits(row.footnote, trains[at].days, timetable.period, timetable.holidays)
+    })
+    and every i, a in all_rows {
+      every j, b in all_rows { (a.symbol == b.symbol) == (trains[i].days == trains[j].days) }
+    }
+}
+
+// A passenger who has learned what a symbol means is never misled by it on another train.
+spec fn have_one_symbol_per_footnote(all_rows: [Row]) -> Bool {
+  every a in all_rows {
+    every b in all_rows {
       (a.symbol == b.symbol) == (a.footnote.text == b.footnote.text)
     }
   }
+}
+
+fn rows(timetable: Timetable) -> List<Row> {
+  spec trains = timetable.trains
+  claim are_rows_of(result, timetable)
+  claim have_one_symbol_per_footnote(result)
 
   train_symbols = symbols.assign(timetable.trains)
   var written = Map<DaySet, Footnote>(), out = List<Row>()
@@ -53,23 +80,6 @@ fn rows(timetable: Timetable) -> List<Row> {
 
   out
 }
-
-pub fn page(timetable: Timetable) -> Text {
-  all_rows = rows(timetable)
-  cells: List<List<Text>> = all_rows.map(row => [row.train, row.symbol, row.footnote.text])
-  holiday_lines = holidays_key(timetable, all_rows).map(entry => "{entry.name}: {entry.dates}\n")
-  unicode.format_table(cells, []) + "\n" + key(timetable) + holiday_lines.join("")
-}
-
-fn key(timetable: Timetable) -> Text {
-  period = timetable.period
-  first = wording.full_date_text(period.days[0].date)
-  last = wording.full_date_text(period.days[period.size() - 1].date)
-  "Valid {first}–{last}. Ranges include both ends.\n"
-    + "Where two parts of a footnote disagree, the later one holds.\n"
-}
-
-data KeyEntry { name: Text, dates: Text }
 
 // The words read back as just the days in these spans.
 spec fn spells(dates: Str, spans: [Span], period: Period) -> Bool {

@@ -58,6 +58,8 @@ spec fn has_sets_of(sets: [HolidaySet], entries: [Entry], period: Period) -> Boo
   }
 }
 
+spec fn is_printable(name: Str) -> Bool { not name.chars.any(c => c.is_unsafe_to_print()) }
+
 pub fn parse(text: Str) -> Timetable {
   claim if succeeds {
     are_trains_of(result.trains, parse_entries(text), result.period)
@@ -68,6 +70,15 @@ pub fn parse(text: Str) -> Timetable {
   }
 
   claim if succeeds { holidays.have_distinct_names(result.holidays) }
+
+  // A name is printed as given, so it mustn't be able to break a line of the page.
+  claim if succeeds {
+    every train in result.trains { is_printable(train.name) }
+  }
+
+  claim if succeeds {
+    every set in result.holidays { is_printable(set.name) }
+  }
 
   entries = parse_entries(text)
   period = parse_period(entries)

@@ -1,0 +1,64 @@
+// Lays a page out in lines: a table with a row for each train, a blank line, and then the key.
+import unicode
+import ./periods { Period }
+import ./report { Page, Row }
+import ./wording
+
+const min_gap = 2  // The spaces between two columns.
+
+// Every row has its line, and so has every entry of the key. Between them are the blank line and
+// two lines on how to read the page.
+pub spec fn shows(lines: [Text], page: Page) -> Bool {
+  key_start = page.rows.size + 3
+  lines.size == key_start + page.key.size
+    and (every at, row in page.rows { shows_row(lines[at], row) })
+    and every at, entry in page.key {
+      lines[key_start + at].bytes == entry.name.bytes + ": ".bytes + entry.dates.bytes
+    }
+}
+
+// The train, its symbol and its whole footnote, with only spaces between them.
+spec fn shows_row(line: Str, row: Row) -> Bool {
+  any a: Int {
+    any b: Int {
+      a >= 2
+        and b >= 2
+        and line.bytes
+          == row.train.bytes
+            + " ".repeat(a)
+            + row.symbol.bytes
+            + " ".repeat(b)
+            + row.footnote.text.bytes
+    }
+  }
+}
+
+pub fn lines(page: Page) -> List<Text> {
+  claim shows(result, page)
+
+  train_width = page.rows.map(row => unicode.display_width(row.train)).max() else 0
+  symbol_width = page.rows.map(row => row.symbol.size).max() else 0
+  var out = List<Text>()
+  for row in page.rows { out.push(row_line(row, train_width, symbol_width)) }
+
+  out.push("")
+  out.push(validity(page.period))
+  out.push("Where two parts of a footnote disagree, the later one holds.")
+  for entry in page.key { out.push("{entry.name}: {entry.dates}") }
+
+  out
+}
+
+fn row_line(row: Row, train_width: Int, symbol_width: Int) -> Text {
+  claim shows_row(result, row)
+
+  after_train = min_gap + max(train_width - unicode.display_width(row.train), 0)
+  after_symbol = min_gap + max(symbol_width - row.symbol.size, 0)
+  "{row.train}{" ".repeat(after_train)}{row.symbol}{" ".repeat(after_symbol)}{row.footnote.text}"
+}
+
+fn validity(period: Period) -> Text {
+  first = wording.full_date_text(period.days[0].date)
+  last = wording.full_date_text(period.days[period.size() - 1].date)
+  "Valid {first}–{last}. Ranges include both ends."
+}
