@@ -25,7 +25,7 @@ pub fn write(days: [Bool], period: Period, sets: [HolidaySet]) -> Footnote {
 
   claim suits(result, days, period, sets)
 
-  found = search.best_wording(days, period, sets)
+  found = search.best_wording(days, period, sets.filter(set => not is_misleading(set.name, period)))
   listed = listing(days)
   clauses = if wording.score(found, period) < wording.score(listed, period) {
     found
@@ -39,4 +39,11 @@ pub fn write(days: [Bool], period: Period, sets: [HolidaySet]) -> Footnote {
   // would.
   if reading.read(text, period, sets) != days { panic("a footnote doesn't read back as its dates") }
   Footnote { clauses, text }
+}
+
+// If a holiday set were called "Sundays" or "5 May", nobody would look "Runs on Sundays" up in the
+// key.
+fn is_misleading(name: Str, period: Period) -> Bool {
+  reading.read("Runs {name}", period, []) is not none
+    or reading.read_dates("in {name}", period) is not none
 }

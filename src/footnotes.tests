@@ -89,3 +89,14 @@ test "a holiday set's name reads back, even if it looks like other words" (any_n
   expect reading.read("Runs daily during {name}", period, [set]) == days
   expect reading.read(write(days, period, [set]).text, period, [set]) == days
 }
+
+test "a holiday set isn't named if a passenger would take its name for other days" {
+  period = year_2027()
+  dates = spans(period, "2027-01-05 2027-03-10 2027-08-05")
+  days = running_days([Clause { runs: true, spans: dates }], period)
+  expect write(days, period, [HolidaySet { name: "fairs", spans: dates }]).text == "Runs on fairs"
+
+  name = each("Sundays", "Sat & Sun", "5 May", "Jul")
+  expect write(days, period, [HolidaySet { name, spans: dates }]).text
+    == "Runs 5 Jan, 10 Mar, 5 Aug"
+}
