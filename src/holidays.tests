@@ -11,6 +11,17 @@ test "Easter is a Sunday in every year" {
   for year in 0..=9999 { expect easter(year).weekday() == 7 }
 }
 
+test "Easter is the Sunday after the full moon that the epact gives, in every Gregorian year" {
+  for year in 1583..=9999 {
+    golden = year % 19 + 1
+    century = year / 100 + 1
+    var epact = (11 * golden + 27 + (8 * century + 5) / 25 - 3 * century / 4).floor_mod(30)
+    if epact == 24 or (epact == 25 and golden > 11) { epact += 1 }
+    full_moon = (23 - epact).floor_mod(30)  // in days after 21 March
+    expect 1 <= time.days_between(date("{year}-03-21"), easter(year)) - full_moon <= 7
+  }
+}
+
 fn public_holidays_in(period: Period) -> Text {
   wording.spans_text(public_holidays(period).spans, period)
 }

@@ -1,7 +1,8 @@
 #!/usr/bin/env python3
 """Runs the built program on a whole railway's trains, and reads the page as a passenger would.
 
-The reader here shares nothing with the program. It takes even the holidays' dates from the page.
+The reader here shares nothing with the program. It takes even the holidays' dates from the page, and
+those are then compared with the planners' file and with the real public holidays.
 """
 import calendar
 import os
@@ -16,6 +17,28 @@ WEEKDAYS = list(calendar.day_abbr)
 
 def days_from(first, last):
     return [first + timedelta(n) for n in range((last - first).days + 1)]
+
+
+def easter(year):
+    """Works from the epact, as Knuth does, and not by the program's formula."""
+    golden, century = year % 19 + 1, year // 100 + 1
+    dropped_leap_days = 3 * century // 4 - 12
+    epact = (11 * golden + 20 + (8 * century + 5) // 25 - 5 - dropped_leap_days) % 30
+    if epact == 24 or (epact == 25 and golden > 11):
+        epact += 1
+    full_moon = date(year, 3, 21) + timedelta((23 - epact) % 30)
+    return full_moon + timedelta(7 - full_moon.isoweekday() % 7)
+
+
+def public_holidays(period):
+    days = set()
+    for year in {day.year for day in period}:
+        kings_day = date(year, 4, 27)
+        if kings_day.weekday() == calendar.SUNDAY:
+            kings_day = date(year, 4, 26)
+        days |= {date(year, 1, 1), kings_day, date(year, 12, 25), date(year, 12, 26)}
+        days |= {easter(year) + timedelta(n) for n in (0, 1, 39, 49, 50)}
+    return days & set(period)
 
 
 def invent_train(rng, period, holiday_sets):
@@ -45,11 +68,15 @@ def invent_train(rng, period, holiday_sets):
 class Page:
     def __init__(self, text, period):
         table, key = text.split("\n\n")
+        first, last = (f"{day.day} {MONTHS[day.month]} {day.year}" for day in (period[0], period[-1]))
+        assert key.startswith(f"Valid {first}–{last}. "), key
         self.period = period
         self.rows = [re.split("  +", line) for line in table.splitlines()]
         self.holidays = {}
+        self.named = set()  # The holiday sets in the footnotes that have been read.
         for line in key.splitlines()[2:]:
             name, dates = line.split(": ")
+            assert name not in self.holidays, key
             self.holidays[name] = self.read_dates(dates)
 
     def month(self, text):
@@ -87,6 +114,7 @@ class Page:
             verb, weekdays, when = re.fullmatch(r"(Runs|also|not) ?(daily|[A-Z][A-Za-z,–&]*(?: [A-Z&][A-Za-z,–]*)*)? ?(.*)", part).groups()
             if holidays := re.fullmatch("(?:on|during) (.*)", when):
                 days = self.holidays[holidays[1]]
+                self.named.add(holidays[1])
             else:
                 days = self.read_dates(when) if when else self.period
             wanted = read_weekdays(weekdays)
@@ -111,27 +139,24 @@ def listing(dates, period):
     months = {}
     for day in sorted(dates):
         months.setdefault((day.year, day.month), []).append(str(day.day))
-    twice = {day.month for day in period if day.year > period[0].year} & {day.month for day in period if day.year == period[0].year}
+    month_starts = [day.month for day in period if day.day == 1 or day == period[0]]
+    twice = {month for month in month_starts if month_starts.count(month) > 1}
     groups = [f"{', '.join(days)} {MONTHS[month]}" + (f" {year}" if month in twice else "") for (year, month), days in months.items()]
     return "Runs " + ", ".join(groups) if dates else "Does not run"
 
 
-def check(period, train_count):
-    rng = random.Random(train_count)
-    school = {day for start in (6, 69, 132, 216, 223, 230, 237, 307) for day in period[start:start + 14]}
-    fairs = set(rng.sample(period, 8))
-    trains = [invent_train(rng, period, [school, fairs]) for _ in range(train_count)]
-
-    entries = [("holidays school holidays", school), ("holidays fair days", fairs)]
+def check(period, given_sets, trains):
+    """Checks the page for these trains and holiday sets, and returns the names of the sets in its key."""
+    entries = [(f"holidays {name}", dates) for name, dates in given_sets.items()]
     entries += [(f"train {number}", dates) for number, dates in enumerate(trains)]
-    with open(f"trains-{train_count}", "w") as file:
+    with open("trains", "w") as file:
         print(f"period: {period[0]}..{period[-1]}", file=file)
         for heading, dates in entries:
             print(f"{heading}:", *sorted(dates), file=file)
 
     output = subprocess.run([os.environ["PROGRAM"], file.name], stdout=subprocess.PIPE, check=True).stdout
     page = Page(output.decode(), period)
-    assert [row[0] for row in page.rows] == [str(number) for number in range(train_count)]
+    assert [row[0] for row in page.rows] == [str(number) for number in range(len(trains))]
 
     pairs = set()
     for (_, symbol, footnote), dates in zip(page.rows, trains):
@@ -141,7 +166,63 @@ def check(period, train_count):
         pairs.add((symbol, frozenset(dates)))
     assert len(pairs) == len({symbol for symbol, _ in pairs}) == len({dates for _, dates in pairs})
 
+    sets = sets_in(period, given_sets)
+    assert page.holidays == {name: sets[name] for name in page.named}, f"the key from {period[0]} on"
+    return page.named
+
+
+def sets_in(period, given_sets):
+    sets = {"public holidays": public_holidays(period), **given_sets}
+    return {name: dates & set(period) for name, dates in sets.items()}
+
+
+def check_railway(period, train_count, own_public_holidays=False):
+    rng = random.Random(f"{period[0]} {train_count}")
+
+    # Both sets have dates outside the period too.
+    starts = (-7, 6, 69, 132, 216, 223, 230, 237, 307, 364)
+    given_sets = {
+        "school holidays": {period[0] + timedelta(start + n) for start in starts for n in range(14)},
+        "fair days": {period[0] + timedelta(n) for n in [-1, len(period), *rng.sample(range(364), 8)]},
+    }
+    if own_public_holidays:
+        given_sets["public holidays"] = set(rng.sample(period, 9))
+
+    sets = list(sets_in(period, given_sets).values())
+    return check(period, given_sets, [invent_train(rng, period, sets) for _ in range(train_count)])
+
+
+def between(first, last):
+    return days_from(date.fromisoformat(first), date.fromisoformat(last))
+
+
+ALL_SETS = {"public holidays", "school holidays", "fair days"}
 
 # The longest timetable year, which has a 29 February, and then a calendar year.
-check(days_from(date(2023, 12, 10), date(2024, 12, 14)), 6000)
-check(days_from(date(2027, 1, 1), date(2027, 12, 31)), 500)
+assert check_railway(between("2023-12-10", "2024-12-14"), 6000) == ALL_SETS
+assert check_railway(between("2027-01-01", "2027-12-31"), 500) == ALL_SETS
+assert check_railway(between("2026-12-13", "2027-12-11"), 200, own_public_holidays=True) == ALL_SETS
+
+for first, last in [
+    ("2026-12-31", "2028-01-05"),  # three years, with two Decembers and two Januaries
+    ("2027-03-25", "2028-03-29"),  # from just before one Easter
+    ("2038-04-22", "2039-04-27"),  # two Easters and two King's Days
+    ("2027-06-13", "2027-09-04"),  # a summer with no public holidays
+    ("2099-12-20", "2100-03-10"),  # a century's February, which has 28 days
+    ("2028-02-01", "2028-02-29"),
+    ("2027-12-29", "2028-01-04"),
+    ("2027-04-30", "2027-05-01"),
+    ("2027-12-25", "2027-12-25"),
+]:
+    check_railway(between(first, last), 100)
+
+rng = random.Random(1)
+for _ in range(20):
+    first = date(2020, 1, 1) + timedelta(rng.randrange(30 * 365))
+    check_railway(days_from(first, first + timedelta(rng.randrange(371))), 30)
+
+# The key has the real public holidays of each year, for a full cycle of weekdays.
+assert [str(easter(year)) for year in (2008, 2027, 2038, 2049)] == ["2008-03-23", "2027-03-28", "2038-04-25", "2049-04-18"]
+for year in range(2025, 2053):
+    period = between(f"{year}-01-01", f"{year}-12-31")
+    assert check(period, {}, [public_holidays(period)]) == {"public holidays"}
