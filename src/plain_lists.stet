@@ -25,19 +25,19 @@ pub spec fn first_dates(count: Int, positions: [Int], period: Period) -> [u8] {
     + month_after(count - 1, positions, period)
 }
 
-pub spec fn date_at(index: Int, positions: [Int], period: Period) -> Date? {
+spec fn date_at(index: Int, positions: [Int], period: Period) -> Date? {
   period.days.get(try positions.get(index))?.date
 }
 
 // A month is named after the last of its dates, with its year if the period has it twice.
-pub spec fn month_after(index: Int, positions: [Int], period: Period) -> [u8] {
+spec fn month_after(index: Int, positions: [Int], period: Period) -> [u8] {
   date = date_at(index, positions, period) else return []
   if is_month_next(index, positions, period) { return [] }
   with_year = has_month_twice(period.days[0].date, period.days[period.days.size - 1].date, date)
   " ".bytes + month_name(date, with_year)
 }
 
-pub spec fn is_month_next(index: Int, positions: [Int], period: Period) -> Bool {
+spec fn is_month_next(index: Int, positions: [Int], period: Period) -> Bool {
   date_at(index, positions, period) is some(date)
     and date_at(index + 1, positions, period) is some(next)
     and next.year == date.year

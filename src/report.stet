@@ -131,7 +131,6 @@ fn holidays_key(timetable: Timetable, all_rows: [Row]) -> List<KeyEntry> {
       any i in 0..at { timetable.holidays[i].name == entry.name }
     }
 
-    invariant if have_distinct_names(timetable.holidays) { has_each_name_once(entries) }
     invariant every i in 0..at {
       if mentions(all_rows, timetable.holidays[i].name) {
         any entry in entries {

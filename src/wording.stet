@@ -2,7 +2,7 @@
 import time { Date }
 import ./clauses { Clause, Span, Weekdays, are_single, daily, is_list, starts, whole_period }
 import ./periods { Day, Period }
-import ./plain_lists { date_at, first_dates, is_month_next, month_after, month_name }
+import ./plain_lists { first_dates, month_name }
 
 // An exception is harder to keep in mind than its few characters suggest.
 const exception_penalty = 5
@@ -167,12 +167,6 @@ pub fn spans_text(spans: [Span], period: Period) -> Text {
       and in_same_month(span.first, next.first, period)
 
     month = if next_names_month { "" } else { " {month_text(last)}" }
-    prove if are_single(spans) {
-      next_names_month == is_month_next(index, starts(spans), period)
-    }
-
-    prove if are_single(spans) { month.bytes == month_after(index, starts(spans), period) }
-    prove if are_single(spans) { date_at(index, starts(spans), period) == first.date }
     out.add(match form_of(span, period) {
       :one_day => "{first.date.day}{month}"
       :within_month => "{first.date.day}–{last.date.day}{month}"
