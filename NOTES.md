@@ -7,9 +7,10 @@ The spec is a brief, so these were decided without the owner.
 - **Which language do passengers read?** The railway is Dutch, but the spec is in English, and so are the footnotes.
 - **How does length weigh against exceptions?** A character costs 1, and an exception costs 5 more.
 - **How long is "year-long"?** A timetable year has 52 or 53 weeks, so a period may have up to 371 days.
+- **Does a "#" before a heading take out the whole train?** It takes out just that line, so dates on the lines below it go to the heading above. Planners who comment trains out this way would want the file refused.
 
 ## Rules that must always hold
-1. A footnote, read back, gives exactly the dates on which its train runs.
+1. A footnote, read back with the page's key, gives exactly the dates on which its train runs.
 2. Trains with the same dates share a symbol, and trains with different dates never do.
 3. A footnote never scores worse than simply listing its dates.
 4. Every train gets one footnote, and none of its dates is silently dropped.

@@ -36,6 +36,7 @@ says why, with 2 for a wrong option or a file that can't be read, and with 3 if 
 The period comes first, and lasts up to 53 weeks. Dates and ranges are separated by spaces or commas,
 in any order, and may go on over the following lines. Each `holidays` line names a set of days that
 footnotes may mention. The Dutch `public holidays` are built in, unless you give a set of that name.
+A comment needs a line of its own.
 
 ## How a wording is chosen
 
@@ -46,19 +47,39 @@ about 4 seconds, and as many with random dates take about 16.
 
 ## How sure it is
 
-**Proved,** of the trains as they were read and the rows that are made for them:
+**Proved,** from the file's entries to the printed page. An entry is a heading with the dates and ranges
+under it. Splitting the file's text into entries is only tested.
+- In a file that's accepted, each train's entry gives one train, with its name and just its dates, and
+  none of those is outside the period. Each holiday set has just its entry's dates in the period.
+- The period has each of its dates once, with its real weekday.
 - Every train gets one row, in order.
 - Two trains have the same symbol exactly when they have the same dates, and exactly when they have the
   same footnote.
 - The weekdays, ranges and exceptions chosen for a footnote add up to exactly its train's dates.
-- A footnote never scores worse than the list of its dates. Working out a score, and that the list is
-  written plainly, are only tested.
+- A footnote's characters, and 5 for each exception, come to no more than the characters in the plain
+  list of its dates. That list is defined apart from the code, in src/plain_lists.stet.
+- Each holiday set that's chosen for a footnote is in the key once, and no other set is.
+- A run that succeeds prints each row's name, symbol and whole footnote, three more lines, and each of
+  the key's holiday sets, and nothing else. What the three lines say is only tested.
+- A file that's refused prints nothing, and the exit code isn't 0.
+
+The proofs don't say that a good file is accepted, or that the checks below always pass. Those are tested.
 
 **Checked on every run,** which stops with nothing printed if a check fails:
-- Each footnote's words are read back, and give exactly its train's dates. It's proved that no row can
-  skip this check. The reader itself is only tested.
+- Each footnote's words are read back, and give exactly its train's dates. So are the dates of each
+  holiday set in the key. It's proved that nothing can skip these checks. The reader itself is only
+  tested, and it shares the names of weekdays and months with the writer.
 - Python's weekdays and month lengths agree with Stet's own.
 
-**Only tested:** reading the planners' file, laying out the period's days, the public holidays, how good
-the wordings are, and printing the rows and the key. test/passenger.py reads a page of 6,000 trains
-back with a separate reader, and checks the dates, symbols and scores.
+**Only tested:**
+- Reading the file's text, including its period. Drawn files have ranges, several lines and comments,
+  and one sample is tried with a character added, changed or dropped at each place.
+- The built-in public holidays. Easter is compared with a second formula for the years 1583 to 9999, and
+  the printed holidays with a separate list for 2025 to 2052.
+- That the words mean to a passenger what they mean to the program. test/passenger.py reads over 8,000
+  trains back with a separate reader, in periods from one day to 53 weeks. It checks the dates, symbols
+  and scores, and compares the key with the file's holiday sets and the real public holidays.
+- How good the wordings are. Of 300 trains that are made from a likely recipe, 292 score no worse than
+  the recipe's own words, and together they score about a tenth of their plain lists. In the timetable
+  year 2027, every weekly pattern is said as just that.
+- That the columns line up, and the messages for mistakes.
