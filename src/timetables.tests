@@ -196,6 +196,13 @@ test "a comment can't hide the next line behind a line break of another kind" {
     and found == Mistake { line_number: 3, message: "there's a line break that isn't LF or CR LF" }
 }
 
+test "the dates under a heading that's commented out don't go to the train above" {
+  text = period_line + "train 1: 2027-01-04\n# train 2:\n  2027-05-05\n"
+  expect parse(text) fails Mistake(found)
+    and found
+      == Mistake { line_number: 4, message: "these dates' heading, on line 3, is a comment" }
+}
+
 // The dates that a planner would see under each train: all that follows the first colon of its
 // heading, up to the next heading, except for lines that start with "#".
 fn dates_seen(text: Str) -> List<Set<Date>> {
