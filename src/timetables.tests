@@ -203,6 +203,25 @@ test "the dates under a heading that's commented out don't go to the train above
       == Mistake { line_number: 4, message: "these dates' heading, on line 3, is a comment" }
 }
 
+test "commenting a heading out takes out just its entry, or gets the file refused" (
+  file: DrawnFile,
+) {
+  whole = parse(file.text())
+  mark = each("#", "# ", "  ## ", "#\t# ")
+  for index, entry in file.entries {
+    name = "{entry.stem.text} {index}"
+    heading = "{if entry.is_train { "train" } else { "holidays" }} {name}:"
+    text = file.text().replace("\n{heading}", "\n{mark}{heading}")
+    if entry.ranges.any(range => range.gap.text.has('\n')) {
+      expect parse(text) fails Mistake { .. }
+    } else {
+      rest = parse(text)
+      expect rest.trains == whole.trains.filter(train => train.name != name)
+      expect rest.holidays == whole.holidays.filter(set => set.name != name)
+    }
+  }
+}
+
 // The dates that a planner would see under each train: all that follows the first colon of its
 // heading, up to the next heading, except for lines that start with "#".
 fn dates_seen(text: Str) -> List<Set<Date>> {
