@@ -7,7 +7,6 @@ The spec is a brief, so these were decided without the owner.
 - **Which language do passengers read?** The railway is Dutch, but the spec is in English, and so are the footnotes.
 - **How does length weigh against exceptions?** A character costs 1, and an exception costs 5 more.
 - **How long is "year-long"?** A timetable year has 52 or 53 weeks, so a period may have up to 371 days.
-- **Does a "#" before a heading take out the whole train?** It takes out just that line, so dates on the lines below it go to the heading above. Planners who comment trains out this way would want the file refused.
 
 ## Rules that must always hold
 1. A footnote, read back with the page's key, gives exactly the dates on which its train runs.
@@ -25,6 +24,7 @@ The spec is a brief, so these were decided without the owner.
 - Two trains, or two holiday sets, can't have the same name, whatever its case.
 - A name can't have control characters, and a holiday set's can't have a semicolon. Otherwise it's printed as given.
 - A name may have a colon, but no date after it. So a second heading, or a remark with a colon, on a line of dates is a mistake.
+- A comment that starts like a heading, such as "# train 2:", can't have dates on the lines below it, up to the next heading. To take a train out, comment out all its lines.
 - Lines end in LF or CR LF. Any other line break inside a line is a mistake, even in a comment.
 - The public holidays are New Year's Day, Easter Sunday and Monday, King's Day, Ascension Day, Whit Sunday and Monday, and 25 and 26 December, by today's rules in every year. Good Friday and Liberation Day aren't among them.
 - A footnote never names a holiday set whose name is a footnote's own words for some days, such as "Sundays", "5 May" or "Jul". It gives the dates another way.

@@ -113,6 +113,7 @@ fn Entry.mistake(self, message: Str) -> Mistake { Mistake { line_number: @line_n
 
 fn parse_entries(text: Str) -> List<Entry> {
   var entries = List<Entry>()
+  var commented_heading: Int? = none  // Its line number, if the latest heading is commented out.
   for index, whole_line in text.trim_prefix("\u{feff}").lines() {
     line_number = index + 1
     line = whole_line.trim()
@@ -120,18 +121,23 @@ fn parse_entries(text: Str) -> List<Entry> {
       fail Mistake { line_number, message: "there's a line break that isn't LF or CR LF" }
     }
 
+    if is_commented_heading(line) { commented_heading = line_number }
     if line.is_empty() or line.starts_with("#") { continue }
 
     // A name may have a colon, as in "the 08:15", but a date never does.
     (before_colon, after_colon) = line.cut_last(':')
     if after_colon is not none {
-      keyword = before_colon.words().first() else ""
-      name = unicode.trim(before_colon.trim_prefix(keyword))
+      (keyword, name) = split_heading(before_colon)
       if hides_dates(name) {
         fail Mistake { line_number, message: "there's another \":\" after the dates" }
       }
 
       entries.push(Entry { line_number, keyword, name, ranges: [] })
+      commented_heading = none
+    }
+
+    if commented_heading is some(number) {
+      fail Mistake { line_number, message: "these dates' heading, on line {number}, is a comment" }
     }
 
     edit entry = entries.last() else fail missing_period(line_number)
@@ -142,6 +148,22 @@ fn parse_entries(text: Str) -> List<Entry> {
 
   entries
 }
+
+// Returns the keyword and the name.
+fn split_heading(heading: Str) -> (Str, Str) {
+  keyword = heading.words().first() else ""
+  (keyword, unicode.trim(heading.trim_prefix(keyword)))
+}
+
+// The dates below "# train 2:" are that train's, so they mustn't go to the heading above.
+fn is_commented_heading(line: Str) -> Bool {
+  if not line.starts_with("#") { return false }
+  (heading, some(_)) = line.trim_chars(comment_marks).cut_last(':') else return false
+  (keyword, name) = split_heading(heading)
+  keyword is "train" | "holidays" and not name.is_empty()
+}
+
+const comment_marks = ascii_set("# \t")
 
 // An editor may start a new line at any of these, and a comment would then hide that line's dates.
 fn is_line_break(c: Char) -> Bool {

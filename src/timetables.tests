@@ -83,7 +83,7 @@ table Gap            | text: Str {
   windows_line       | ",\r\n  "
   blank_line         | " \n\n\t"
   comment            | "\n# 2027-01-01..2027-01-31\n"
-  heading_in_comment | "\r\n  # train 9: 2027-01-01\r\n"
+  heading_in_comment | "\r\n  # as train 9: 2027-01-01\r\n"
 }
 
 table NameStem   | text: Str {
@@ -201,6 +201,11 @@ test "the dates under a heading that's commented out don't go to the train above
   expect parse(text) fails Mistake(found)
     and found
       == Mistake { line_number: 4, message: "these dates' heading, on line 3, is a comment" }
+}
+
+test "a remark among a train's dates isn't taken for a heading" {
+  remark = each("# summer holidays:", "# holidays:", "# trains 1 and 2: extra", "# train 2 is next")
+  expect trains_in(period_line + "train 1:\n{remark}\n  2027-05-05\n") == ["1=2027-05-05"]
 }
 
 test "commenting a heading out takes out just its entry, or gets the file refused" (
