@@ -100,3 +100,12 @@ test "a holiday set isn't named if a passenger would take its name for other day
   expect write(days, period, [HolidaySet { name, spans: dates }]).text
     == "Runs 5 Jan, 10 Mar, 5 Aug"
 }
+
+test "a holiday set isn't named for other days in another spelling, or for a month that comes twice" {
+  period = year_2027()
+  dates = spans(period, "2027-02-02 2027-06-08 2027-10-16..2027-10-24")
+  days = running_days([Clause { runs: true, spans: dates }], period)
+  name = each("October", "oct", "oktober", "Dec", "25 Dec", "weekends", "Sunday", "Mon-Fri")
+  expect write(days, period, [HolidaySet { name, spans: dates }]).text
+    == "Runs 2 Feb, 8 Jun, 16–24 Oct"
+}
