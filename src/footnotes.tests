@@ -1,7 +1,8 @@
 import time { Date }
+import unicode
 import ./periods
 import ./clauses { running_days }
-import ./samples { sample_holidays, school_holidays, spans, weekdays, year_2027 }
+import ./samples { date, sample_holidays, school_holidays, spans, weekdays, year_2027 }
 
 const all_year = "2026-12-13..2027-12-11"
 
@@ -108,4 +109,40 @@ test "a holiday set isn't named for other days in another spelling, or for a mon
   name = each("October", "oct", "oktober", "Dec", "25 Dec", "weekends", "Sunday", "Mon-Fri")
   expect write(days, period, [HolidaySet { name, spans: dates }]).text
     == "Runs 2 Feb, 8 Jun, 16–24 Oct"
+}
+
+const calendar_sample = """
+  Monday Tuesdays Wed Thurs Friday Sat Sundays daily weekdays weekend
+  January Feb March Apr May June July Aug Sept October Nov Dec 5 25th 1st 2027
+  maandag dinsdagen woensdag donderdag vrijdag zaterdag zondagen
+  januari februari maart mrt mei juni juli augustus okt
+  """
+
+data DrawnName { first: u8, more: [u8?; 2], joiner: u8, letter_case: u8 }
+
+fn DrawnName.text(self) -> Text {
+  words = calendar_sample.words().list()
+  joiners = [" ", "\u{a0}", "-", "–", "/", ", ", " & ", " and ", " to ", " in ", " en ", " t/m "]
+  picks = [@first] + @more.filter_map(pick => pick)
+  name = picks.map(pick => words[Int(pick) % words.size]).join(joiners[Int(@joiner) % joiners.size])
+  match @letter_case % 3 {
+    0 => name
+    1 => unicode.lower(name)
+    else => unicode.upper(name)
+  }
+}
+
+test "a set is named only if its name says more than which days, in any period" (
+  name: DrawnName,
+  start: u16,
+  days_short: u8,
+) {
+  first = date("2020-01-01").plus_days(start) else panic("that's before the year 9999")
+  last = first.plus_days(370 - Int(days_short) / 2) else panic("that's before the year 9999")
+  period = Period.between(first, last)
+  days = List.filled_by(period.size(), at => at % 11 == 0)
+  expect write(days, period, [HolidaySet.of(name.text(), days)]) == write(days, period, [])
+
+  fair = "{name.text()} fair"
+  expect write(days, period, [HolidaySet.of(fair, days)]).text == "Runs on {fair}"
 }
