@@ -27,7 +27,7 @@ The spec is a brief, so these were decided without the owner.
 - A comment that starts like a heading, such as "# train 2:", can't have dates on the lines below it, up to the next heading. To take a train out, comment out all its lines.
 - Lines end in LF or CR LF. Any other line break inside a line is a mistake, even in a comment.
 - The public holidays are New Year's Day, Easter Sunday and Monday, King's Day, Ascension Day, Whit Sunday and Monday, and 25 and 26 December, by today's rules in every year. Good Friday and Liberation Day aren't among them.
-- A footnote never names a holiday set whose name is a footnote's own words for some days, such as "Sundays", "5 May" or "Jul". It gives the dates another way.
+- A footnote never names a holiday set whose name is only weekdays, months and numbers, in English or Dutch, such as "Sundays", "weekends", "25 Dec" or "oktober". It gives the dates another way. A name with any other word, such as "October break", is used.
 - The key gives the dates of just those holiday sets that a footnote mentions.
 - A month carries its year only if the period has that month twice.
 - Weekdays apply to all the dates that follow them, up to the next semicolon.

@@ -1,6 +1,7 @@
 // Chooses the words for one set of running days.
 import ./clauses { Clause, describes, listing }
 import ./holidays { HolidaySet, all_name_truly }
+import ./names
 import ./periods { Period }
 import ./plain_lists { plain_list }
 import ./reading
@@ -25,7 +26,7 @@ pub fn write(days: [Bool], period: Period, sets: [HolidaySet]) -> Footnote {
 
   claim suits(result, days, period, sets)
 
-  found = search.best_wording(days, period, sets.filter(set => not is_misleading(set.name, period)))
+  found = search.best_wording(days, period, sets.filter(set => not names.reads_as_days(set.name)))
   listed = listing(days)
   clauses = if wording.score(found, period) < wording.score(listed, period) {
     found
@@ -39,11 +40,4 @@ pub fn write(days: [Bool], period: Period, sets: [HolidaySet]) -> Footnote {
   // would.
   if reading.read(text, period, sets) != days { panic("a footnote doesn't read back as its dates") }
   Footnote { clauses, text }
-}
-
-// If a holiday set were called "Sundays" or "5 May", nobody would look "Runs on Sundays" up in the
-// key.
-fn is_misleading(name: Str, period: Period) -> Bool {
-  reading.read("Runs {name}", period, []) is not none
-    or reading.read_dates("in {name}", period) is not none
 }

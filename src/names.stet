@@ -1,0 +1,33 @@
+// How the planners' names look to a passenger.
+import unicode
+
+// Nobody would look "not during October" or "Runs on 5 May" up in the key. This is true for a name
+// that has only the calendar's words and numbers, such as those, but not for "October break".
+pub fn reads_as_days(name: Str) -> Bool {
+  key = unicode.name_key(name)
+  words = unicode.split_where(key, c => not unicode.is_letter(c)).filter(word => word != "")
+
+  // A mark such as "†" sends a passenger to the key.
+  if words.is_empty() { return key.chars.any(c => c.is_digit()) }
+  words.all(word => is_calendar_word(word))
+}
+
+// The start of a word counts too, which covers "Sunday", "Thurs" and "Oct".
+fn is_calendar_word(word: Str) -> Bool {
+  small_words.words().has(word)
+    or (word.size >= 3 and calendar_words.words().any(whole => whole.starts_with(word)))
+}
+
+// The planners may write Dutch, which their passengers read too.
+const calendar_words = """
+  mondays tuesdays wednesdays thursdays fridays saturdays sundays daily weekdays weekends
+  january february march april may june july august september october november december
+  maandagen dinsdagen woensdagen donderdagen vrijdagen zaterdagen zondagen dagelijks weekenden
+  januari februari maart mrt mei juni juli augustus oktober
+  """
+
+// These are found between the calendar's words, as in "5th of May", "up to May" and "ma t/m vr".
+const small_words = """
+  and every from in of the to until up st nd rd th
+  en t m tot van vanaf ma di wo do vr za zo
+  """
