@@ -190,6 +190,19 @@ test "dates can't hide in a name, before a second colon" {
     and found == Mistake { line_number: 2, message: "there's another \":\" after the dates" }
 }
 
+test "a remark or a heading after the colon doesn't become part of the name" {
+  line = each(
+    "train 1: # canceled, was: 2027-03-03",
+    "train 1: daily except: 2027-03-03",
+    "train 1: 1-5-2027 extra: 2027-03-03",
+    "train 1: train 2: 2027-03-03",
+  )
+
+  message = "there's a second \":\", and a name can only have one in a time such as 08:15"
+  expect parse(period_line + line) fails Mistake(found)
+    and found == Mistake { line_number: 2, message }
+}
+
 test "a comment can't hide the next line behind a line break of another kind" {
   line_break = each("\r", "\u{b}", "\u{c}", "\u{85}", "\u{2028}", "\u{2029}")
   expect parse(period_line + "train 1:\n# extra{line_break}2027-03-03\n") fails Mistake(found)
