@@ -203,6 +203,30 @@ test "a remark or a heading after the colon doesn't become part of the name" {
     and found == Mistake { line_number: 2, message }
 }
 
+table Piece  | text: Str {
+  space      | " "
+  comma      | ","
+  colon      | ":"
+  hash       | "#"
+  word       | "except"
+  heading    | "train 2"
+  date       | "2027-01-01"
+  dutch_date | "1-5-2027"
+  time       | " 08:15"
+}
+
+test "whatever follows a heading's colon, the name ends there or the file is refused" (
+  stem: NameStem,
+  pieces: List<Piece>,
+) {
+  keyword = each("train", "holidays")
+  name = "{stem.text} 1"
+  line = "{keyword} {name}:{pieces.map(piece => piece.text).join("")}{each("", ": 2027-03-03")}"
+  timetable = parse(period_line + line) catch _ { return }
+  expect timetable.trains.map(train => train.name) + timetable.holidays[1..].map(set => set.name)
+    == [name]
+}
+
 test "a comment can't hide the next line behind a line break of another kind" {
   line_break = each("\r", "\u{b}", "\u{c}", "\u{85}", "\u{2028}", "\u{2029}")
   expect parse(period_line + "train 1:\n# extra{line_break}2027-03-03\n") fails Mistake(found)
