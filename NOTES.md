@@ -7,6 +7,7 @@ The spec is a brief, so these were decided without the owner.
 - **Which language do passengers read?** The railway is Dutch, but the spec is in English, and so are the footnotes.
 - **How does length weigh against exceptions?** A character costs 1, and an exception costs 5 more.
 - **How long is "year-long"?** A timetable year has 52 or 53 weeks, so a period may have up to 371 days.
+- **Do names need a colon outside a time?** "train IC 1: Amsterdam:" can't be told from "train 1: daily except:", so both are refused.
 
 ## Rules that must always hold
 1. A footnote, read back with the page's key, gives exactly the dates on which its train runs.
@@ -23,7 +24,7 @@ The spec is a brief, so these were decided without the owner.
 - A repeated date counts once.
 - Two trains, or two holiday sets, can't have the same name, whatever its case.
 - A name can't have control characters, and a holiday set's can't have a semicolon. Otherwise it's printed as given.
-- A name may have a colon, but no date after it. So a second heading, or a remark with a colon, on a line of dates is a mistake.
+- A name may have a colon only in a time, such as "08:15", and no date after that. So a second heading, or a remark with a colon, after a heading's colon is a mistake.
 - A comment that starts like a heading, such as "# train 2:", can't have dates on the lines below it, up to the next heading. To take a train out, comment out all its lines.
 - Lines end in LF or CR LF. Any other line break inside a line is a mistake, even in a comment.
 - The public holidays are New Year's Day, Easter Sunday and Monday, King's Day, Ascension Day, Whit Sunday and Monday, and 25 and 26 December, by today's rules in every year. Good Friday and Liberation Day aren't among them.

@@ -128,10 +128,7 @@ fn parse_entries(text: Str) -> List<Entry> {
     (before_colon, after_colon) = line.cut_last(':')
     if after_colon is not none {
       (keyword, name) = split_heading(before_colon)
-      if hides_dates(name) {
-        fail Mistake { line_number, message: "there's another \":\" after the dates" }
-      }
-
+      check_colons(name, line_number)
       entries.push(Entry { line_number, keyword, name, ranges: [] })
       commented_heading = none
     }
@@ -170,11 +167,21 @@ fn is_line_break(c: Char) -> Bool {
   c is '\r' | '\u{b}' | '\u{c}' | '\u{85}' | '\u{2028}' | '\u{2029}'
 }
 
-// In "train 1: 2027-01-04 # was: 2027-01-05", the first date would pass for part of the name. It
-// may be mistyped too, so this only looks for a year and a month.
-fn hides_dates(name: Str) -> Bool {
-  (_, some(after_colon)) = name.cut(':') else return false
-  after_colon.bytes.map(byte => if byte.is_digit() { '0' } else { byte }).contains("0000-00-")
+// A heading ends at its line's last colon. If the planner meant an earlier one, as in "train 1:
+// daily except: 2027-01-05", what's between the two would pass for part of the name.
+fn check_colons(name: Str, line_number: Int) {
+  shape = name.bytes.map(byte => if byte.is_digit() { '0' } else { byte })
+  (_, some(after_colon)) = shape.cut(':') else return
+
+  // A date may be mistyped, so this only looks for a year and a month.
+  if after_colon.contains("0000-00-") {
+    fail Mistake { line_number, message: "there's another \":\" after the dates" }
+  }
+
+  if shape.contains(":000") or shape.replace("0:00", "").has(':') {
+    message = "there's a second \":\", and a name can only have one in a time such as 08:15"
+    fail Mistake { line_number, message }
+  }
 }
 
 const separators = ascii_set(" \t,")

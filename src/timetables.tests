@@ -15,6 +15,7 @@ test "dates may be in any order, repeated, in ranges and on several lines" {
 test "a train may have no dates, and a colon in its name" {
   expect trains_in(period_line + "train the 08:15:\ntrain 2: 2026-12-13")
     == ["the 08:15=", "2=2026-12-13"]
+  expect trains_in(period_line + "train 8:15-09:30: 2026-12-13") == ["8:15-09:30=2026-12-13"]
 }
 
 test "comments, a byte-order mark and CR LF are passed over" {
