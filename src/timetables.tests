@@ -40,6 +40,10 @@ test "the public holidays are known, unless the planners give their own" {
     == [HolidaySet { name: "Public Holidays", spans: spans(own.period, "2027-05-05") }]
 }
 
+test "the planners' public holidays replace the built-in ones, even with a no-break space" {
+  expect parse(period_line + "holidays public\u{a0}holidays: 2027-05-05").holidays.size == 1
+}
+
 test "a mistake is reported with its line" {
   (lines, line_number, message) = each(
     ("train 1: 2027-02-29", 2, "\"2027-02-29\" isn't a date such as 2027-05-31"),
