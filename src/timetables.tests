@@ -44,6 +44,40 @@ test "the planners' public holidays replace the built-in ones, even with a no-br
   expect parse(period_line + "holidays public\u{a0}holidays: 2027-05-05").holidays.size == 1
 }
 
+table Unseen       | text: Str {
+  soft_hyphen      | "\u{ad}"
+  zero_width_space | "\u{200b}"
+  word_joiner      | "\u{2060}"
+  byte_order_mark  | "\u{feff}"
+}
+
+// The name "public holidays", with characters that take up no room, and any gap between its words.
+data Lookalike { unseen: List<(u8, Unseen)>, gap: u8 }
+
+fn Lookalike.text(self) -> Text {
+  gaps = [" ", "  ", "\u{a0}", "\u{202f}", " \u{a0}", "\u{2009}", "\u{3000}"]
+  var parts = "public{gaps[Int(@gap) % gaps.size]}holidays".char_list().map(c => "{c}")
+  for (at, unseen) in @unseen { parts.insert(Int(at) % (parts.size + 1), unseen.text) }
+  parts.join("")
+}
+
+test "names that look the same are the same name" (a: Lookalike, b: Lookalike) {
+  expect parse("{period_line}holidays {a.text()}:").holidays.size == 1
+
+  keyword = each("train", "holidays")
+  expect parse("{period_line}{keyword} {a.text()}:\n{keyword} {b.text()}:") fails Mistake(found)
+    and found == Mistake { line_number: 3, message: "\"{b.text()}\" is listed twice" }
+
+  expect parse("{period_line}{keyword} {a.text()}:\n{keyword} {b.text()} 2:").trains.size
+    == if keyword == "train" { 2 } else { 0 }
+}
+
+test "a name that can't be seen is no name" (unseen: List<Unseen>) {
+  name = unseen.map(character => character.text).join(" ")
+  expect parse("{period_line}holidays {name}:") fails Mistake(found)
+    and found == Mistake { line_number: 2, message: "expected a name after \"holidays\"" }
+}
+
 test "a mistake is reported with its line" {
   (lines, line_number, message) = each(
     ("train 1: 2027-02-29", 2, "\"2027-02-29\" isn't a date such as 2027-05-31"),
