@@ -22,7 +22,7 @@ The spec is a brief, so these were decided without the owner.
 - One mistake refuses the whole file, and only the first one found is reported.
 - A train's date outside the period is a mistake. A holiday outside the period is left out.
 - A repeated date counts once.
-- Two trains, or two holiday sets, can't have the same name, whatever its case.
+- Two trains, or two holiday sets, can't have the same name, whatever its case, the kind or number of spaces between its words, or its invisible characters.
 - A name can't have control characters, and a holiday set's can't have a semicolon. Otherwise it's printed as given.
 - A name may have a colon only in a time, such as "08:15", and no date after that. So a second heading, or a remark with a colon, after a heading's colon is a mistake.
 - A comment that starts like a heading, such as "# train 2:", can't have dates on the lines below it, up to the next heading. To take a train out, comment out all its lines.

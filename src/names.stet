@@ -1,14 +1,21 @@
 // How the planners' names look to a passenger.
 import unicode
 
+// Two names have the same key if they differ only in case, in the spaces between their words, or in
+// characters that can't be seen. Text that's pasted from a document often has a no-break space.
+pub fn key(name: Str) -> Text {
+  visible = unicode.split_where(name, c => unicode.is_default_ignorable(c)).join("")
+  unicode.name_key(unicode.words(visible).join(" "))
+}
+
 // Nobody would look "not during October" or "Runs on 5 May" up in the key. This is true for a name
 // that has only the calendar's words and numbers, such as those, but not for "October break".
 pub fn reads_as_days(name: Str) -> Bool {
-  key = unicode.name_key(name)
-  words = unicode.split_where(key, c => not unicode.is_letter(c)).filter(word => word != "")
+  seen = key(name)
+  words = unicode.split_where(seen, c => not unicode.is_letter(c)).filter(word => word != "")
 
   // A mark such as "†" sends a passenger to the key.
-  if words.is_empty() { return key.chars.any(c => c.is_digit()) }
+  if words.is_empty() { return seen.chars.any(c => c.is_digit()) }
   words.all(word => is_calendar_word(word))
 }
 

@@ -7,6 +7,7 @@
 import time { Date }
 import unicode
 import ./holidays { HolidaySet }
+import ./names
 import ./periods { DaySet, Period }
 
 pub data Train { name: Text, days: DaySet }
@@ -88,7 +89,7 @@ pub fn parse(text: Str) -> Timetable {
     invariant are_trains_of(trains, entries[..index], period)
     invariant has_sets_of(sets, entries[..index], period)
     invariant holidays.have_distinct_names(sets)
-    invariant every set in sets { set_names.has(unicode.name_key(set.name)) }
+    invariant every set in sets { set_names.has(names.key(set.name)) }
 
     entry = entries[index]
     match entry.keyword {
@@ -102,7 +103,7 @@ pub fn parse(text: Str) -> Timetable {
     }
   }
 
-  if not set_names.has(unicode.name_key(holidays.public_holidays_name)) {
+  if not set_names.has(names.key(holidays.public_holidays_name)) {
     sets.insert(0, holidays.public_holidays(period))
   }
 
@@ -210,7 +211,8 @@ fn parse_period(entries: [Entry]) -> Period {
 }
 
 fn new_name(entry: Entry, edit taken: Set<Text>) -> Text {
-  if entry.name.is_empty() {
+  key = names.key(entry.name)
+  if key.is_empty() {
     fail entry.mistake("expected a name after \"{entry.keyword}\"")
   }
 
@@ -218,9 +220,7 @@ fn new_name(entry: Entry, edit taken: Set<Text>) -> Text {
     fail entry.mistake("the name has a character that can't be printed")
   }
 
-  if not taken.add(unicode.name_key(entry.name)) {
-    fail entry.mistake("\"{entry.name}\" is listed twice")
-  }
+  if not taken.add(key) { fail entry.mistake("\"{entry.name}\" is listed twice") }
 
   entry.name
 }
