@@ -70,6 +70,10 @@ fn main() -> u8 {
   claim not (run returned _)
     or any layout.lines(_) returned lines { io.printed() == with_line_ends(lines) }
   claim if run failed _ { result != 0 }
+  claim if run failed Failure.bad_input(_) { io.printed() == "".bytes }
+
+  // Once the command line is understood, the exit code is 0 only if the page was printed.
+  claim result != 0 or cli.read failed _ or run returned _
 
   options = cli.read<Options>("running-days") catch e { return cli.report(e) }
   run(options) catch failure {
