@@ -8,6 +8,8 @@ The spec is a brief, so these were decided without the owner.
 - **How does length weigh against exceptions?** A character costs 1, and an exception costs 5 more.
 - **How long is "year-long"?** A timetable year has 52 or 53 weeks, so a period may have up to 371 days.
 - **Do names need a colon outside a time?** "train IC 1: Amsterdam:" can't be told from "train 1: daily except:", so both are refused.
+- **Should a file mark its end?** One that's cut short just after a date looks whole, so it gives a page without the remaining dates and trains. A closing line would catch that, but every file would need one.
+- **Will passengers carry weekdays past a comma?** "Runs Saturdays in Jan, 6 Mar–3 Apr" means Saturdays in both ranges, and the page doesn't say so. The key could have a line on it, or the footnote could repeat the weekdays.
 
 ## Rules that must always hold
 1. A footnote, read back with the page's key, gives exactly the dates on which its train runs.

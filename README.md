@@ -36,14 +36,14 @@ says why, with 2 for a wrong option or a file that can't be read, and with 3 if 
 The period comes first, and lasts up to 53 weeks. Dates and ranges are separated by spaces or commas,
 in any order, and may go on over the following lines. Each `holidays` line names a set of days that
 footnotes may mention. The Dutch `public holidays` are built in, unless you give a set of that name.
-A comment needs a line of its own.
+A comment needs a line of its own. To take a train out, comment out all its lines.
 
 ## How a wording is chosen
 
 It tries weekly patterns, seasons and holiday sets, and adds to each the exceptions that make it exact.
-A wording scores 1 for each character, and 5 for each date, range or holiday set after a "not" or an
-"also". The lowest score found wins, though a better wording may exist. Six thousand likely trains take
-about 4 seconds, and as many with random dates take about 16.
+A wording scores 1 for each character, and 5 for each date, range, weekly pattern or holiday set after a
+"not" or an "also". The lowest score found wins, though a better wording may exist. Six thousand likely
+trains take 4 to 12 seconds, depending on the machine, and trains with random dates take a few times as long.
 
 ## How sure it is
 
@@ -61,7 +61,7 @@ under it. Splitting the file's text into entries is only tested.
 - Each holiday set that's chosen for a footnote is in the key once, and no other set is.
 - A run that succeeds prints each row's name, symbol and whole footnote, three more lines, and each of
   the key's holiday sets, and nothing else. What the three lines say is only tested.
-- A file that's refused prints nothing, and the exit code isn't 0.
+- A file that's refused prints no page. Apart from `--help`, the exit code is 0 only if the page was printed.
 
 The proofs don't say that a good file is accepted, or that the checks below always pass. Those are tested.
 
@@ -72,8 +72,12 @@ The proofs don't say that a good file is accepted, or that the checks below alwa
 - Python's weekdays and month lengths agree with Stet's own.
 
 **Only tested:**
-- Reading the file's text, including its period. Drawn files have ranges, several lines and comments,
-  and one sample is tried with a character added, changed or dropped at each place.
+- Reading the file's text, including its period. Drawn files have ranges, several lines, comments and
+  headings that are commented out, and one sample is tried with a character added, changed or dropped at
+  each place.
+- That names don't mislead. The proofs compare names and footnotes character by character. Drawn names test
+  that spaces and invisible characters can't make two that look the same, and that no footnote uses a
+  name such as "October" for other days.
 - The built-in public holidays. Easter is compared with a second formula for the years 1583 to 9999, and
   the printed holidays with a separate list for 2025 to 2052.
 - That the words mean to a passenger what they mean to the program. test/passenger.py reads over 8,000
