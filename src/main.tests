@@ -67,6 +67,63 @@ test "a run that fails prints no footnotes" with scenarios {
   })
 }
 
+test "a canceled train's dates don't go to the entry above" with scenarios {
+  canceled = """
+    period: 2026-12-13..2027-12-11
+    train 1:
+      2027-01-01
+    # cancelled train 2:
+      2027-03-03
+    """
+
+  further_down = """
+    period: 2026-12-13..2027-12-11
+    holidays fair days:
+      2027-01-01
+    # was: 08:15 to Zwolle
+
+    # spring
+      2027-03-03
+    train 3: 2027-01-01
+    """
+
+  reason =
+    "these dates are below the comment on line 4, and a remark among dates can't have a colon"
+  with_tool(() => {
+    expect run_command("", input: canceled) == refusal(1, "line 5: {reason}")
+    expect run_command("", input: further_down) == refusal(1, "line 7: {reason}")
+  })
+}
+
+test "remarks with no colon, and a train that's all commented out, are passed over" with scenarios {
+  input = """
+    # made: 7 January
+    period: 2026-12-13..2027-12-11
+    train 1:
+      2027-01-01
+    # summer
+      2027-07-03
+    # cancelled train 2:
+    #  2027-03-03
+
+    train 3:
+      2027-01-01
+    """
+
+  stdout = """
+    1  A  Runs 1 Jan, 3 Jul
+    3  B  Runs 1 Jan
+
+    Valid 13 Dec 2026–11 Dec 2027. Ranges include both ends.
+    Where two parts of a footnote disagree, the later one holds.
+
+    """
+
+  with_tool(() => {
+    expect run_command("", input: input) == CommandResult { stdout }
+  })
+}
+
 test "a reader that goes away ends the tool with 141" with scenarios {
   with_tool(() => {
     process = start_command("trains")
