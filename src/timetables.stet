@@ -112,7 +112,24 @@ pub fn parse(text: Str) -> Timetable {
 
 fn Entry.mistake(self, message: Str) -> Mistake { Mistake { line_number: @line_number, message } }
 
+// Any line with a colon may be a heading, even in a comment. So none comes between an entry's
+// heading and its dates.
+spec fn is_unbroken(entry: Entry, lines: [Str]) -> Bool {
+  every range in entry.ranges { has_no_colon(lines, entry.line_number, range.line_number) }
+}
+
+// It looks at the lines that are numbered above `after`, up to and including `last`.
+spec fn has_no_colon(lines: [Str], after: Int, last: Int) -> Bool {
+  every at, line in lines {
+    if after < at + 1 <= last { not line.has(':') }
+  }
+}
+
 fn parse_entries(text: Str) -> List<Entry> {
+  claim if succeeds {
+    every entry in result { is_unbroken(entry, text.trim_prefix("\u{feff}").lines()) }
+  }
+
   var entries = List<Entry>()
   var commented_heading: Int? = none  // Its line number, if the latest heading is commented out.
   for index, whole_line in text.trim_prefix("\u{feff}").lines() {

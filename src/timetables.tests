@@ -303,6 +303,65 @@ test "commenting a heading out takes out just its entry, or gets the file refuse
   }
 }
 
+// A comment with anything written before and after `middle`, on one line.
+data DrawnComment { before: Text, after: Text, is_indented: Bool }
+
+fn DrawnComment.around(self, middle: Str) -> Text {
+  words = unicode.split_where("{@before}{middle}{@after}", c => c == '\n' or is_line_break(c))
+  "{if @is_indented { " \t" } else { "" }}#{words.join(" ")}"
+}
+
+test "whatever is written around a commented-out heading, no other entry gets its dates" (
+  file: DrawnFile,
+  comment: DrawnComment,
+) {
+  whole = parse(file.text())
+  for index, entry in file.entries {
+    name = "{entry.stem.text} {index}"
+    heading = "{if entry.is_train { "train" } else { "holidays" }} {name}:"
+    text = file.text().replace("\n{heading}", "\n{comment.around(heading)}")
+    rest = parse(text) catch _ { continue }
+    expect rest.trains == whole.trains.filter(train => train.name != name)
+    expect rest.holidays == whole.holidays.filter(set => set.name != name)
+  }
+}
+
+type Line = heading | dates | blank | commas | remark(DrawnComment) | with_colon(DrawnComment)
+
+fn Line.text(self, line_number: Int) -> Text {
+  match self {
+    :heading =>
+      "{if line_number % 2 == 0 { "train" } else { "holidays" }} x{line_number}: 2027-01-01"
+    :dates => "  2027-03-03, 2027-05-01..2027-05-09"
+    :blank => ""
+    :commas => " , ,"
+    :remark(comment) => comment.around("").replace(":", "")
+    :with_colon(comment) => comment.around(":")
+  }
+}
+
+test "a file is refused just when it has dates below a comment with a colon" (drawn: List<Line>) {
+  lines = [Line.heading] + drawn
+  text = period_line + List.filled_by(lines.size, at => lines[at].text(at + 2)).join("\n")
+  for at, line in lines {
+    above = lines[..at].find_last_where(other => other is :heading | :with_colon(_)) else continue
+    if line is :dates and lines[above] is :with_colon(_) {
+      expect parse(text) fails Mistake(found) and found == dates_below_colon(at + 2, above + 2)
+      return
+    }
+  }
+
+  expect parse(text) succeeds
+}
+
+fn dates_below_colon(line_number: Int, comment_line: Int) -> Mistake {
+  rule = "a remark among dates can't have a colon"
+  Mistake {
+    line_number,
+    message: "these dates are below the comment on line {comment_line}, and {rule}",
+  }
+}
+
 // The dates that a planner would see under each train: all that follows the first colon of its
 // heading, up to the next heading, except for lines that start with "#".
 fn dates_seen(text: Str) -> List<Set<Date>> {
