@@ -17,6 +17,7 @@ The spec is a brief, so these were decided without the owner.
 3. A footnote never scores worse than simply listing its dates.
 4. Every train gets one footnote, and none of its dates is silently dropped.
 5. The weekdays and months in a footnote are those of the real calendar.
+6. Whatever is written around a heading when it's commented out, its dates never go to another train or holiday set.
 
 ## Other rules that a user would notice
 - Symbols run from A to Z, then AA, AB and so on, in order of first use. Adding a train can change later trains' symbols.
@@ -27,7 +28,7 @@ The spec is a brief, so these were decided without the owner.
 - Two trains, or two holiday sets, can't have the same name, whatever its case, the kind or number of spaces between its words, or its invisible characters.
 - A name can't have control characters, and a holiday set's can't have a semicolon. Otherwise it's printed as given.
 - A name may have a colon only in a time, such as "08:15", and no date after that. So a second heading, or a remark with a colon, after a heading's colon is a mistake.
-- A comment that starts like a heading, such as "# train 2:", can't have dates on the lines below it, up to the next heading. To take a train out, comment out all its lines.
+- If dates are below several comments with a colon, the message gives the line of the nearest. A line of only commas isn't a line of dates.
 - Lines end in LF or CR LF. Any other line break inside a line is a mistake, even in a comment.
 - The public holidays are New Year's Day, Easter Sunday and Monday, King's Day, Ascension Day, Whit Sunday and Monday, and 25 and 26 December, by today's rules in every year. Good Friday and Liberation Day aren't among them.
 - A footnote never names a holiday set whose name is only weekdays, months and numbers, in English or Dutch, such as "Sundays", "weekends", "25 Dec" or "oktober". It gives the dates another way. A name with any other word, such as "October break", is used.

@@ -36,7 +36,10 @@ says why, with 2 for a wrong option or a file that can't be read, and with 3 if 
 The period comes first, and lasts up to 53 weeks. Dates and ranges are separated by spaces or commas,
 in any order, and may go on over the following lines. Each `holidays` line names a set of days that
 footnotes may mention. The Dutch `public holidays` are built in, unless you give a set of that name.
-A comment needs a line of its own. To take a train out, comment out all its lines.
+
+A comment needs a line of its own. One that has a colon anywhere in it may be a heading, so the file is
+refused if there are dates on the lines below it, up to the next heading. To take a train out, comment
+out all its lines.
 
 ## How a wording is chosen
 

@@ -126,20 +126,26 @@ spec fn has_no_colon(lines: [Str], after: Int, last: Int) -> Bool {
 }
 
 fn parse_entries(text: Str) -> List<Entry> {
+  spec lines = text.trim_prefix("\u{feff}").lines()
   claim if succeeds {
-    every entry in result { is_unbroken(entry, text.trim_prefix("\u{feff}").lines()) }
+    every entry in result { is_unbroken(entry, lines) }
   }
 
   var entries = List<Entry>()
-  var commented_heading: Int? = none  // Its line number, if the latest heading is commented out.
+  var colon_comment: Int? = none  // Its line number, if the latest line with a colon is a comment.
   for index, whole_line in text.trim_prefix("\u{feff}").lines() {
+    invariant every entry in entries { is_unbroken(entry, lines) }
+    invariant if colon_comment is none and entries.last() is some(entry) {
+      has_no_colon(lines, entry.line_number, index)
+    }
+
     line_number = index + 1
     line = whole_line.trim()
     if line.chars.any(is_line_break) {
       fail Mistake { line_number, message: "there's a line break that isn't LF or CR LF" }
     }
 
-    if is_commented_heading(line) { commented_heading = line_number }
+    if line.starts_with("#") and line.has(':') { colon_comment = line_number }
     if line.is_empty() or line.starts_with("#") { continue }
 
     // A name may have a colon, as in "the 08:15", but a date never does.
@@ -148,17 +154,20 @@ fn parse_entries(text: Str) -> List<Entry> {
       (keyword, name) = split_heading(before_colon)
       check_colons(name, line_number)
       entries.push(Entry { line_number, keyword, name, ranges: [] })
-      commented_heading = none
+      colon_comment = none
     }
 
-    if commented_heading is some(number) {
-      fail Mistake { line_number, message: "these dates' heading, on line {number}, is a comment" }
+    words = (after_colon else line).split_in(separators).filter(word => not word.is_empty())
+    if colon_comment is some(comment_line) and not words.is_empty() {
+      fail Mistake {
+        line_number,
+        message: "these dates are below the comment on line {comment_line}, "
+          + "and a remark among dates can't have a colon",
+      }
     }
 
     edit entry = entries.last() else fail missing_period(line_number)
-    for word in (after_colon else line).split_in(separators) {
-      if not word.is_empty() { entry.ranges.push(parse_range(word, line_number)) }
-    }
+    for word in words { entry.ranges.push(parse_range(word, line_number)) }
   }
 
   entries
@@ -169,16 +178,6 @@ fn split_heading(heading: Str) -> (Str, Str) {
   keyword = heading.words().first() else ""
   (keyword, unicode.trim(heading.trim_prefix(keyword)))
 }
-
-// The dates below "# train 2:" are that train's, so they mustn't go to the heading above.
-fn is_commented_heading(line: Str) -> Bool {
-  if not line.starts_with("#") { return false }
-  (heading, some(_)) = line.trim_chars(comment_marks).cut_last(':') else return false
-  (keyword, name) = split_heading(heading)
-  keyword is "train" | "holidays" and not name.is_empty()
-}
-
-const comment_marks = ascii_set("# \t")
 
 // An editor may start a new line at any of these, and a comment would then hide that line's dates.
 fn is_line_break(c: Char) -> Bool {

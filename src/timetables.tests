@@ -112,7 +112,8 @@ test "a damaged file is read or refused, with no panic" (position: u16, new_byte
   _ = parse(input.utf8_lossy()) catch _ { return }
 }
 
-// What may come between two dates. The comments have dates and headings, which mustn't count.
+// What may come between two dates. The comments have dates and a heading's words, which don't
+// count.
 table Gap            | text: Str {
   space              | " "
   comma              | ","
@@ -122,7 +123,7 @@ table Gap            | text: Str {
   windows_line       | ",\r\n  "
   blank_line         | " \n\n\t"
   comment            | "\n# 2027-01-01..2027-01-31\n"
-  heading_in_comment | "\r\n  # as train 9: 2027-01-01\r\n"
+  heading_in_comment | "\r\n  # train 9 2027-01-01\r\n"
 }
 
 table NameStem   | text: Str {
@@ -274,14 +275,29 @@ test "a comment can't hide the next line behind a line break of another kind" {
 
 test "the dates under a heading that's commented out don't go to the train above" {
   text = period_line + "train 1: 2027-01-04\n# train 2:\n  2027-05-05\n"
-  expect parse(text) fails Mistake(found)
-    and found
-      == Mistake { line_number: 4, message: "these dates' heading, on line 3, is a comment" }
+  expect parse(text) fails Mistake(found) and found == dates_below_colon(4, 3)
 }
 
-test "a remark among a train's dates isn't taken for a heading" {
-  remark = each("# summer holidays:", "# holidays:", "# trains 1 and 2: extra", "# train 2 is next")
-  expect trains_in(period_line + "train 1:\n{remark}\n  2027-05-05\n") == ["1=2027-05-05"]
+test "a remark among a train's dates can't have a colon, but one after them can" {
+  remark = each(
+    "# summer holidays:",
+    "# holidays:",
+    "# trains 1 and 2: extra",
+    "# train 2 is next:",
+    "# leaves at 08:15",
+    "  # as train 9: 2027-01-01",
+  )
+
+  among = period_line + "train 1:\n{remark}\n  2027-05-05\n"
+  expect parse(among) fails Mistake(found) and found == dates_below_colon(4, 3)
+  expect trains_in(among.replace(remark, remark.replace(":", ""))) == ["1=2027-05-05"]
+  expect trains_in(period_line + "train 1:\n  2027-05-05\n{remark}\n") == ["1=2027-05-05"]
+}
+
+test "the period's dates can't be below a comment with a colon either" {
+  lines = each("period:\n# was: 2026", "\n# old period:")
+  expect parse("{lines}\n  2026-12-13..2027-12-11\n") fails Mistake(found)
+    and found == dates_below_colon(3, 2)
 }
 
 test "commenting a heading out takes out just its entry, or gets the file refused" (
