@@ -65,6 +65,32 @@ test "public holidays are found, after any season" {
     == "Runs Mon–Fri; also Saturdays in Jul–Aug; not on public holidays; not 14 Sep"
 }
 
+test "weekdays that hold in more than one range have those in brackets" {
+  expect footnote(["+6 2027-01-01..2027-01-31 2027-03-06..2027-04-03"])
+    == "Runs Saturdays (in Jan, 6 Mar–3 Apr)"
+  expect footnote(["+", "-67 2027-02-01..2027-02-28 2027-10-01..2027-10-31"])
+    == "Runs daily; not Sat & Sun (in Feb, in Oct)"
+  expect footnote(["+12345", "+6 2027-02-01..2027-03-31 2027-09-01..2027-10-31"])
+    == "Runs Mon–Fri; also Saturdays (in Feb–Mar, in Sep–Oct)"
+  expect footnote(["+12345 2027-01-04..2027-07-15 2027-08-30..2027-12-11", "- {public_holidays}"])
+    == "Runs Mon–Fri (4 Jan–15 Jul, from 30 Aug); not on public holidays"
+}
+
+test "one range has no brackets, and nor have ranges after daily or after no weekdays" {
+  expect footnote(["+67 2027-04-01..2027-09-30", "- 2027-06-12"])
+    == "Runs Sat & Sun in Apr–Sep; not 12 Jun"
+  expect footnote(["+ 2027-01-01..2027-01-31 2027-07-01..2027-07-31"])
+    == "Runs daily in Jan, in Jul"
+  expect footnote(["+12345", "- {public_holidays} 2027-08-02..2027-08-13 2027-10-18..2027-10-22"])
+    == "Runs Mon–Fri; not on public holidays; not 2–13 Aug, 18–22 Oct"
+}
+
+// "Runs Mondays (8–22 Feb, 9–23 Aug)" has 33 characters, as this list has.
+test "brackets count in the score, and the plain list wins a tie" {
+  expect footnote(["+1 2027-02-08..2027-02-22 2027-08-09..2027-08-23"])
+    == "Runs 8, 15, 22 Feb, 9, 16, 23 Aug"
+}
+
 test "a few dates are simply listed" {
   expect footnote([]) == "Does not run"
   expect footnote(["+ 2027-04-27"]) == "Runs 27 Apr"
