@@ -107,7 +107,15 @@ test "any days in any short period get a footnote that reads back" (first: Date,
 }
 
 test "a holiday set's name reads back, even if it looks like other words" (any_name: Text) {
-  name = each(any_name, "Mon", "in May, 5", "on  two spaces", "Sinterklaas–Kerst & co", "daily")
+  name = each(
+    any_name,
+    "Mon",
+    "in May, 5",
+    "on  two spaces",
+    "Sinterklaas–Kerst & co",
+    "daily",
+    "(north, south)",
+  )
   if name.has(';') { return }  // The planners' file can't have such a name.
 
   period = year_2027()

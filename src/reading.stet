@@ -5,7 +5,8 @@ import ./holidays { HolidaySet }
 import ./periods { DaySet, Period }
 import ./wording { month_names, weekday_names, weekday_plurals }
 
-// Returns none if the text isn't a footnote, or names a date that the period doesn't have.
+// Returns none if the text isn't a footnote with one meaning, or names a date that the period
+// doesn't have.
 pub fn read(footnote: Str, period: Period, sets: [HolidaySet]) -> DaySet? {
   if footnote == "Does not run" { return period.no_days() }
 
@@ -42,7 +43,13 @@ fn read_clause(text: Str, period: Period, sets: [HolidaySet]) -> Clause? {
     return Clause { runs, weekdays, spans: set.spans, holidays: name }
   }
 
-  Clause { runs, weekdays, spans: try read_spans(words[dates_start..].join(" "), period) }
+  dates = words[dates_start..].join(" ")
+  in_brackets = dates.strip_prefix("(")?.strip_suffix(")")
+  spans = try read_spans(in_brackets else dates, period)
+
+  // Some passengers carry weekdays past a comma and some don't, unless it's inside brackets.
+  if weekdays != daily and spans.size > 1 and in_brackets is none { return none }
+  Clause { runs, weekdays, spans }
 }
 
 // A clause that names no weekday is about all of them.

@@ -13,7 +13,7 @@ test "a footnote is read as a passenger would" {
     == "2027-02-07 2027-02-21 2027-02-28 2027-03-01"
   expect dates_in("Runs Wed & Sat–Mon 30 Apr–6 May")
     == "2027-05-01 2027-05-02 2027-05-03 2027-05-05"
-  expect dates_in("Runs Fridays up to 20 Dec 2026, from 30 Nov")
+  expect dates_in("Runs Fridays (up to 20 Dec 2026, from 30 Nov)")
     == "2026-12-18 2027-12-03 2027-12-10"
 }
 
@@ -42,6 +42,13 @@ test "what isn't a footnote, or has no one meaning, is refused" {
       "Runs 5 May 2026",
       "Runs daily;",
       "Runs Mon–Fun",
+      "Runs Fridays up to 20 Dec 2026, from 30 Nov",
+      "Runs daily; not Sat & Sun in Feb, in Oct",
+      "Runs Sundays; also Mon, Wed & Fri 3, 10–19 May",
+      "Runs Fridays (in Jan, in Mar), in May",
+      "Runs Fridays (in Jan, in Mar",
+      "Runs Fridays in Jan, in Mar)",
+      "Runs Fridays ()",
       "Runs 99999999999999999999 May",
     )
   ) is none

@@ -2,7 +2,8 @@
 """Runs the built program on a whole railway's trains, and reads the page as a passenger would.
 
 The reader here shares nothing with the program. It takes even the holidays' dates from the page, and
-those are then compared with the planners' file and with the real public holidays.
+those are then compared with the planners' file and with the real public holidays. It never carries
+weekdays past a comma between dates, unless that comma is inside brackets.
 """
 import calendar
 import os
@@ -77,7 +78,7 @@ class Page:
         for line in key.splitlines()[2:]:
             name, dates = line.split(": ")
             assert name not in self.holidays, key
-            self.holidays[name] = self.read_dates(dates)
+            self.holidays[name] = set().union(*self.read_ranges(dates))
 
     def month(self, text):
         name, *year = text.split()
@@ -89,10 +90,11 @@ class Page:
         number, month = text.split(" ", 1)
         return self.month(month)[0].replace(day=int(number))
 
-    def read_dates(self, text):
+    def read_ranges(self, text):
+        """Returns the days of each date or range in a list."""
         # Give every bare number the next month that's named, as in "3, 5–9 May".
         text = re.sub(r"\b(\d\d?)(?=[,–][\d,– ]*([A-Z][a-z]{2}(?: \d{4})?))", r"\1 \2", text)
-        dates = set()
+        ranges = []
         for item in text.split(", "):
             if item.startswith("up to "):
                 first, last = self.period[0], self.day(item[6:])
@@ -104,21 +106,28 @@ class Page:
             else:
                 ends = item.split("–")
                 first, last = self.day(ends[0]), self.day(ends[-1])
-            dates.update(days_from(first, last))
-        return dates
+            ranges.append(days_from(first, last))
+        return ranges
 
     def read(self, footnote):
         """Returns a footnote's dates and its number of exceptions."""
         dates, exceptions = set(), 0
         for index, part in enumerate([] if footnote == "Does not run" else footnote.split("; ")):
             verb, weekdays, when = re.fullmatch(r"(Runs|also|not) ?(daily|[A-Z][A-Za-z,–&]*(?: [A-Z&][A-Za-z,–]*)*)? ?(.*)", part).groups()
+            past_comma = []
             if holidays := re.fullmatch("(?:on|during) (.*)", when):
                 days = self.holidays[holidays[1]]
                 self.named.add(holidays[1])
+            elif in_brackets := re.fullmatch(r"\((.*)\)", when):
+                ranges = self.read_ranges(in_brackets[1])
+                assert weekdays not in (None, "daily") and len(ranges) > 1, f"needless brackets in {footnote}"
+                days = set().union(*ranges)
+            elif when:
+                days, *past_comma = self.read_ranges(when)
             else:
-                days = self.read_dates(when) if when else self.period
+                days = self.period
             wanted = read_weekdays(weekdays)
-            days = {day for day in days if day.weekday() in wanted}
+            days = {day for day in days if day.weekday() in wanted}.union(*past_comma)
             dates = dates - days if verb == "not" else dates | days
             if index > 0:
                 exceptions += 1 + when.count(", ")
