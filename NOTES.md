@@ -9,12 +9,11 @@ The spec is a brief, so these were decided without the owner.
 - **How long is "year-long"?** A timetable year has 52 or 53 weeks, so a period may have up to 371 days.
 - **Do names need a colon outside a time?** "train IC 1: Amsterdam:" can't be told from "train 1: daily except:", so both are refused.
 - **Should a file mark its end?** One that's cut short just after a date looks whole, so it gives a page without the remaining dates and trains. A closing line would catch that, but every file would need one.
-- **Will passengers carry weekdays past a comma?** "Runs Saturdays in Jan, 6 Mar–3 Apr" means Saturdays in both ranges, and the page doesn't say so. The key could have a line on it, or the footnote could repeat the weekdays.
 
 ## Rules that must always hold
-1. A footnote, read back with the page's key, gives exactly the dates on which its train runs.
+1. A footnote, read back with the page's key, gives exactly the dates on which its train runs, even to a reader who never carries weekdays past a comma between dates, unless that comma is inside brackets.
 2. Trains with the same dates share a symbol, and trains with different dates never do.
-3. A footnote never scores worse than simply listing its dates.
+3. A footnote, with its brackets, never scores worse than simply listing its dates.
 4. Every train gets one footnote, and none of its dates is silently dropped.
 5. The weekdays and months in a footnote are those of the real calendar.
 6. Whatever is written around a heading when it's commented out, its dates never go to another train or holiday set.
@@ -34,6 +33,5 @@ The spec is a brief, so these were decided without the owner.
 - A footnote never names a holiday set whose name is only weekdays, months and numbers, in English or Dutch, such as "Sundays", "weekends", "25 Dec" or "oktober". It gives the dates another way. A name with any other word, such as "October break", is used.
 - The key gives the dates of just those holiday sets that a footnote mentions.
 - A month carries its year only if the period has that month twice.
-- Weekdays apply to all the dates that follow them, up to the next semicolon.
 - Seasons come first in a footnote, then holiday sets, then the remaining exceptions.
 - The plain list of dates names each month once ("Runs 1, 8 May, 2 Jun"), has no exceptions, and wins a tie.

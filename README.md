@@ -44,9 +44,14 @@ out all its lines.
 ## How a wording is chosen
 
 It tries weekly patterns, seasons and holiday sets, and adds to each the exceptions that make it exact.
-A wording scores 1 for each character, and 5 for each date, range, weekly pattern or holiday set after a
-"not" or an "also". The lowest score found wins, though a better wording may exist. Six thousand likely
-trains take 4 to 12 seconds, depending on the machine, and trains with random dates take a few times as long.
+Where weekdays are followed by more than one date or range, those go in brackets, as in
+"Runs Saturdays (in Jan, 6 Mar–3 Apr)" or "not Sat & Sun (in Feb, in Oct)". There are none around a holiday
+set, after "daily", in a part without weekdays, or in the key.
+
+A wording scores 1 for each character, brackets included, and 5 for each date, range, weekly pattern or
+holiday set after a "not" or an "also". The lowest score found wins, though a better wording may exist.
+Six thousand likely trains take 4 to 12 seconds, depending on the machine, and trains with random dates
+take a few times as long.
 
 ## How sure it is
 
@@ -86,7 +91,7 @@ The proofs don't say that a good file is accepted, or that the checks below alwa
 - That the words mean to a passenger what they mean to the program. test/passenger.py reads over 8,000
   trains back with a separate reader, in periods from one day to 53 weeks. It checks the dates, symbols
   and scores, and compares the key with the file's holiday sets and the real public holidays.
-- How good the wordings are. Of 300 trains that are made from a likely recipe, 292 score no worse than
+- How good the wordings are. Of 300 trains that are made from a likely recipe, 293 score no worse than
   the recipe's own words, and together they score about a tenth of their plain lists. In the timetable
   year 2027, every weekly pattern is said as just that.
 - That the columns line up, and the messages for mistakes.

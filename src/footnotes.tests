@@ -33,7 +33,7 @@ test "seasons are found" {
   expect footnote(["+6 2027-04-15..2027-09-12"]) == "Runs Saturdays 17 Apr–11 Sep"
   expect footnote(["+135 2027-06-14..2027-12-11"]) == "Runs Mon, Wed & Fri from 14 Jun"
   expect footnote(["+7 2027-01-01..2027-02-28 2027-08-01..2027-09-30"])
-    == "Runs Sundays in Jan–Feb, in Aug–Sep"
+    == "Runs Sundays (in Jan–Feb, in Aug–Sep)"
 }
 
 test "a season can change the weekly pattern, and have exceptions" {

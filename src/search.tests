@@ -66,8 +66,8 @@ test "likely trains get wordings about as good as their recipes, or better" {
 
   // These are today's figures. Lower them when the search gets better. The recipes' own scores add
   // up to 25,336, and the plain lists' to 176,149.
-  expect total <= 18_201
-  expect worse <= 8
+  expect total <= 18_227
+  expect worse <= 7
   expect most_worse <= 33
 }
 

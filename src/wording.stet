@@ -89,7 +89,11 @@ fn clause_text(clause: Clause, period: Period) -> Text {
 
   needs_daily = clause.runs and is_long
   if clause.weekdays == daily and not needs_daily { return dates }
-  "{weekdays_text(clause.weekdays)} {dates}"
+
+  // "Saturdays in Jan, 6 Mar–3 Apr" would seem to mean every day from 6 March on.
+  needs_brackets = clause.weekdays != daily and clause.holidays is none and clause.spans.size > 1
+  weekdays = weekdays_text(clause.weekdays)
+  if needs_brackets { "{weekdays} ({dates})" } else { "{weekdays} {dates}" }
 }
 
 // Writes "daily", "Saturdays", "Sat & Sun", "Mon–Wed & Fri" or "Fri–Mon".

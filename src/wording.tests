@@ -41,6 +41,14 @@ test "a score is the characters, and five more for each exception" {
   expect score(clauses, period) == 53 + 3 * 5
 }
 
+test "single dates get brackets too, which count as two characters" {
+  period = year_2027()
+  dates = spans(period, "2027-05-03 2027-05-12")
+  clauses = [Clause { runs: true, weekdays: weekdays("135"), spans: dates }]
+  expect text(clauses, period) == "Runs Mon, Wed & Fri (3, 12 May)"
+  expect score(clauses, period) == 31
+}
+
 test "long ranges say daily, unless they're among single dates" {
   period = year_2027()
   (dates, words) = each(
