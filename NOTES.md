@@ -1,14 +1,7 @@
 # Notes
 
 ## Open questions
-The spec is a brief, so these were decided without the owner.
-
-- **What do the planners' files look like?** No format is given. The command reads the plain text that README.md describes.
-- **Which language do passengers read?** The railway is Dutch, but the spec is in English, and so are the footnotes.
-- **How does length weigh against exceptions?** A character costs 1, and an exception costs 5 more.
-- **How long is "year-long"?** A timetable year has 52 or 53 weeks, so a period may have up to 371 days.
-- **Do names need a colon outside a time?** "train IC 1: Amsterdam:" can't be told from "train 1: daily except:", so both are refused.
-- **Should a file mark its end?** One that's cut short just after a date looks whole, so it gives a page without the remaining dates and trains. A closing line would catch that, but every file would need one.
+None.
 
 ## Rules that must always hold
 1. A footnote, read back with the page's key, gives exactly the dates on which its train runs, even to a reader who never carries weekdays past a comma between dates, unless that comma is inside brackets.
@@ -19,6 +12,7 @@ The spec is a brief, so these were decided without the owner.
 6. Whatever is written around a heading when it's commented out, its dates never go to another train or holiday set.
 
 ## Other rules that a user would notice
+- The page is in English.
 - Symbols run from A to Z, then AA, AB and so on, in order of first use. Adding a train can change later trains' symbols.
 - Every train gets a footnote, even one that runs daily, or never ("Does not run").
 - One mistake refuses the whole file, and only the first one found is reported.

@@ -41,6 +41,12 @@ A comment needs a line of its own. One that has a colon anywhere in it may be a 
 refused if there are dates on the lines below it, up to the next heading. To take a train out, comment
 out all its lines.
 
+Some mistakes can't be caught:
+- A file needs no closing line, so one that's cut short after a date looks whole.
+- Dates whose heading was deleted, or lost its colon in a comment, go to the heading above.
+- The planners answer for a holiday set's name being a fair one. A set of days in July that's called
+  "Christmas" is printed under that name.
+
 ## How a wording is chosen
 
 It tries weekly patterns, seasons and holiday sets, and adds to each the exceptions that make it exact.
@@ -56,7 +62,9 @@ take a few times as long.
 ## How sure it is
 
 **Proved,** from the file's entries to the printed page. An entry is a heading with the dates and ranges
-under it. Splitting the file's text into entries is only tested.
+under it. Apart from the first rule here, splitting the file's text into entries is only tested.
+- No line with a colon, even a comment, comes between an entry's heading and any of its dates. That goes
+  by the line numbers that the program notes for them, which are only tested.
 - In a file that's accepted, each train's entry gives one train, with its name and just its dates, and
   none of those is outside the period. Each holiday set has just its entry's dates in the period.
 - The period has each of its dates once, with its real weekday.
@@ -75,22 +83,24 @@ The proofs don't say that a good file is accepted, or that the checks below alwa
 
 **Checked on every run,** which stops with nothing printed if a check fails:
 - Each footnote's words are read back, and give exactly its train's dates. So are the dates of each
-  holiday set in the key. It's proved that nothing can skip these checks. The reader itself is only
-  tested, and it shares the names of weekdays and months with the writer.
+  holiday set in the key. The reader refuses weekdays before more than one date or range, unless those
+  are in brackets. It's proved that nothing can skip these checks. The reader itself is only tested, and
+  it shares the names of weekdays and months with the writer.
 - Python's weekdays and month lengths agree with Stet's own.
 
 **Only tested:**
 - Reading the file's text, including its period. Drawn files have ranges, several lines, comments and
-  headings that are commented out, and one sample is tried with a character added, changed or dropped at
-  each place.
+  headings that are commented out with any text around them, and one sample is tried with a character
+  added, changed or dropped at each place.
 - That names don't mislead. The proofs compare names and footnotes character by character. Drawn names test
   that spaces and invisible characters can't make two that look the same, and that no footnote uses a
   name such as "October" for other days.
 - The built-in public holidays. Easter is compared with a second formula for the years 1583 to 9999, and
   the printed holidays with a separate list for 2025 to 2052.
 - That the words mean to a passenger what they mean to the program. test/passenger.py reads over 8,000
-  trains back with a separate reader, in periods from one day to 53 weeks. It checks the dates, symbols
-  and scores, and compares the key with the file's holiday sets and the real public holidays.
+  trains back with a separate reader, in periods from one day to 53 weeks. That reader carries weekdays
+  past a comma between dates only inside brackets. It checks the dates, symbols and scores, and that no
+  brackets are needless, and compares the key with the file's holiday sets and the real public holidays.
 - How good the wordings are. Of 300 trains that are made from a likely recipe, 293 score no worse than
   the recipe's own words, and together they score about a tenth of their plain lists. In the timetable
   year 2027, every weekly pattern is said as just that.
