@@ -1,7 +1,7 @@
 # Notes
 
 ## Open questions
-None.
+- A name may have text that looks like the rest of a row, such as "x  A  Runs daily". The columns and the key then show where it ends. But if a holiday set and every train are made to fit each other in that way, two different files can print the same page, so rules 7 and 9 can't both hold. Such a page is refused as OLD, rather than guessed at. And a first edition whose every footnote has such a set in the same column can, when its key is cut off, be another file's whole page. Should such names be refused in the planners' file? They aren't, since nothing may change without `--previous`.
 
 ## Rules that must always hold
 1. A footnote, read back with the page's key, gives exactly the dates on which its train runs, even to a reader who never carries weekdays past a comma between dates, unless that comma is inside brackets.
@@ -10,10 +10,13 @@ None.
 4. Every train gets one footnote, and none of its dates is silently dropped.
 5. The weekdays and months in a footnote are those of the real calendar.
 6. Whatever is written around a heading when it's commented out, its dates never go to another train or holiday set.
+7. Through any chain of editions, a symbol never stands for two different sets of dates, and dates that are in two editions in a row keep their symbol.
+8. A train's old dates, with its gains and without its losses, are exactly its new dates, and no new, changed or withdrawn train goes unlisted.
+9. Every page that the program prints is accepted as OLD for the same period.
 
 ## Other rules that a user would notice
 - The page is in English.
-- Symbols run from A to Z, then AA, AB and so on, in order of first use. Adding a train can change later trains' symbols.
+- Symbols run from A to Z, then AA, AB and so on, in order of first use. Without `--previous`, adding a train can change later trains' symbols.
 - Every train gets a footnote, even one that runs daily, or never ("Does not run").
 - One mistake refuses the whole file, and only the first one found is reported.
 - A train's date outside the period is a mistake. A holiday outside the period is left out.
@@ -29,3 +32,6 @@ None.
 - A month carries its year only if the period has that month twice.
 - Seasons come first in a footnote, then holiday sets, then the remaining exceptions.
 - The plain list of dates names each month once ("Runs 1, 8 May, 2 Jun"), has no exceptions, and wins a tie.
+- Only one mistake in OLD is reported, and a mistake in the planners' file comes first. OLD may begin with a byte order mark.
+- OLD's columns needn't line up, unless a name looks like the rest of a row. Its key may have a set that no footnote mentions, but none twice. Its symbols that are no longer in use may be in any order.
+- OLD's lines about changed trains have to be well formed, but they aren't compared with its rows.
