@@ -1,4 +1,5 @@
 // Gives out the footnotes' symbols: A to Z, then AA, AB and so on, in order of first use.
+import ./periods { DaySet }
 import ./timetables { Train }
 
 // Returns a symbol for each train.
@@ -10,47 +11,38 @@ pub fn assign(trains: [Train]) -> List<Text> {
     }
   }
 
-  // Each different set of dates is numbered by the first train that has it.
-  var numbers = Map<List<Bool>, Size>(), symbols = List<Text>()
+  var given = Map<DaySet, Text>(), highest = "", symbols = List<Text>()
   for at, train in trains {
     invariant symbols.size == at
-    invariant every _, number in numbers { number < numbers.size }
-    invariant every a, m in numbers {
-      every b, n in numbers {
+    invariant every _, symbol in given { not is_before(highest, symbol) }
+    invariant every a, m in given {
+      every b, n in given {
         if m == n { a == b }
       }
     }
 
-    invariant every i in 0..at {
-      numbers.get(trains[i].days) is some(number) and symbols[i].bytes == letters(number)
+    invariant every i in 0..at { given.get(trains[i].days) == symbols[i] }
+
+    if not given.has(train.days) {
+      highest = after(highest)
+      given[train.days] = highest
     }
 
-    invariant every i in 0..at {
-      numbers.get(trains[i].days) is some(number) and rank(symbols[i].bytes) == number + 1
-    }
-
-    next = numbers.size
-    symbols.push(symbol(numbers.get_or_insert(train.days, next)))
+    symbols.push(given[train.days])
   }
 
   symbols
 }
 
-spec fn letters(number: Int) -> [u8] {
-  if number < 0 { [] } else { letters(number / 26 - 1) + [u8('A' + number % 26)] }
-}
+// Z comes before AA.
+pub fn is_before(a: Str, b: Str) -> Bool { a.size < b.size or (a.size == b.size and a < b) }
 
-// Counts A as 1, Z as 26 and AA as 27. It undoes `symbol`, so two numbers never get the same one.
-spec fn rank(symbol: [u8]) -> Int {
-  last = symbol.last() else return 0
-  rank(symbol[..symbol.size - 1]) * 26 + (last - 'A') + 1
-}
+// It counts in letters, so there's no last symbol. The first is the one after "".
+fn after(symbol: Str) -> Text {
+  claim is_before(symbol, result)
 
-fn symbol(number: Size) -> Text {
-  claim result.bytes == letters(number)
-  claim rank(result.bytes) == number + 1
-
-  var text = if number < 26 { "" } else { symbol(number / 26 - 1) }
-  text.push('A' + u8(number % 26))
-  text
+  at = symbol.bytes.find_last_where(letter => letter < 'Z') else return "A".repeat(symbol.size + 1)
+  var next: Text = symbol[..at]
+  next.push(symbol[at] + 1)
+  next + "A".repeat(symbol.size - at - 1)
 }
