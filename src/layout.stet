@@ -6,6 +6,8 @@ import ./wording
 
 const min_gap = 2  // The spaces between two columns.
 
+pub const how_to_read: Str = "Where two parts of a footnote disagree, the later one holds."
+
 // Every row has its line, and so has every entry of the key. Between them are the blank line and
 // two lines on how to read the page.
 pub spec fn shows(lines: [Text], page: Page) -> Bool {
@@ -43,7 +45,7 @@ pub fn lines(page: Page) -> List<Text> {
 
   out.push("")
   out.push(validity(page.period))
-  out.push("Where two parts of a footnote disagree, the later one holds.")
+  out.push(how_to_read)
   for entry in page.key { out.push("{entry.name}: {entry.dates}") }
 
   out
@@ -57,7 +59,7 @@ fn row_line(row: Row, train_width: Int, symbol_width: Int) -> Text {
   "{row.train}{" ".repeat(after_train)}{row.symbol}{" ".repeat(after_symbol)}{row.footnote.text}"
 }
 
-fn validity(period: Period) -> Text {
+pub fn validity(period: Period) -> Text {
   first = wording.full_date_text(period.days[0].date)
   last = wording.full_date_text(period.days[period.size() - 1].date)
   "Valid {first}–{last}. Ranges include both ends."

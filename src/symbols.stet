@@ -34,6 +34,10 @@ pub fn assign(trains: [Train]) -> List<Text> {
   symbols
 }
 
+pub fn is_symbol(text: Str) -> Bool {
+  not text.is_empty() and text.bytes.all(letter => letter is 'A'..='Z')
+}
+
 // Z comes before AA.
 pub fn is_before(a: Str, b: Str) -> Bool { a.size < b.size or (a.size == b.size and a < b) }
 

@@ -1,0 +1,11 @@
+// What one edition of the page passes on to the next.
+import big
+import ./periods { DaySet }
+
+pub data Edition {
+  number: big.Integer,  // It has no limit, so any edition can have a next one.
+  trains: List<PrintedTrain>,
+  retired: List<Text> = [],  // The symbols that are no longer in use.
+}
+
+pub data PrintedTrain { name: Text, symbol: Text, days: DaySet }

@@ -1,0 +1,152 @@
+// Reads a page that the program printed earlier, from nothing but what's on it.
+import big
+import ./editions { Edition, PrintedTrain }
+import ./holidays { HolidaySet }
+import ./layout
+import ./names
+import ./periods { DaySet, Period }
+import ./reading
+import ./symbols
+import ./timetables { Mistake }
+
+pub fn parse(bytes: [u8], period: Period) -> Edition {
+  lines = split_lines(bytes)
+  rows_end = end_of_part(lines, 0)
+  check_validity(line_at(lines, rows_end + 1), rows_end + 1, period)
+  expect_line(lines, rows_end + 2, layout.how_to_read)
+  key_end = end_of_part(lines, rows_end + 3)
+  sets = read_key(lines, rows_end + 3, key_end, period)
+  if key_end < lines.size {
+    fail mistake(key_end, "expected the page to end after its key")
+  }
+
+  trains = read_rows(lines[..rows_end], sets, period)
+  check_trains(trains)
+  Edition { number: big.Integer.from_int(1), trains }
+}
+
+// In this module, `at` counts lines from 0.
+fn mistake(at: Int, message: Str) -> Mistake { Mistake { line_number: at + 1, message } }
+
+const cut_short = "it ends here, so it's cut short or isn't a page that this program printed"
+
+fn split_lines(bytes: [u8]) -> List<Str> {
+  pieces = bytes.split('\n').list()
+  if not bytes.ends_with("\n") { fail mistake(pieces.size - 1, cut_short) }
+
+  var lines = List<Str>()
+  for at, piece in pieces[..pieces.size - 1] {
+    text = piece.utf8() else fail mistake(at, "the line isn't UTF-8")
+    line = text.trim_suffix("\r")
+
+    // A withdrawn train's name is printed again, so it mustn't be able to break a line.
+    if line.chars.any(c => c.is_unsafe_to_print()) {
+      fail mistake(at, "the line has a character that can't be printed")
+    }
+
+    lines.push(if at == 0 { line.trim_prefix("\u{feff}") } else { line })
+  }
+
+  lines
+}
+
+// A part of the page ends at a blank line, or where the page does.
+fn end_of_part(lines: [Str], start: Int) -> Int {
+  start + (lines[start..].find("") else lines.size - start)
+}
+
+fn line_at(lines: [Str], at: Int) -> Str {
+  lines.get(at) else fail mistake(lines.size - 1, cut_short)
+}
+
+fn expect_line(lines: [Str], at: Int, expected: Str) {
+  if line_at(lines, at) != expected { fail mistake(at, "expected \"{expected}\"") }
+}
+
+fn check_validity(text: Str, at: Int, period: Period) {
+  expected = layout.validity(period)
+  if text == expected { return }
+
+  is_other_period = text.starts_with("Valid ") and text.cut('.').1 == expected.cut('.').1
+  reason = if is_other_period { "the page is for another period: " } else { "" }
+  fail mistake(at, "{reason}expected \"{expected}\"")
+}
+
+fn read_key(lines: [Str], start: Int, end: Int, period: Period) -> List<HolidaySet> {
+  var sets = List<HolidaySet>(), taken = Set<Text>()
+  for at in start..end {
+    set = read_set(lines[at], period) else fail mistake(at, "expected a holiday set and its dates")
+    if not taken.add(names.key(set.name)) { fail mistake(at, "\"{set.name}\" is listed twice") }
+    sets.push(set)
+  }
+
+  sets
+}
+
+fn read_set(line: Str, period: Period) -> HolidaySet? {
+  (name, dates) = try split_name(line)
+  HolidaySet.of(name, try reading.read_dates(dates, period))
+}
+
+// Splits "NAME: REST". A name may have a colon, as in "the 08:15", but the rest never does.
+fn split_name(line: Str) -> (Str, Str)? {
+  (name, rest) = line.cut_last_text(": ")
+  if names.key(name).is_empty() { return none }
+  (name, try rest)
+}
+
+type Cells { name: Str, symbol: Str, footnote: Str }
+
+fn read_rows(rows: [Str], sets: [HolidaySet], period: Period) -> List<PrintedTrain> {
+  var trains = List<PrintedTrain>()
+  for at, row in rows {
+    [cells] = splits(row) else fail mistake(at, "expected a train, its symbol and its footnote")
+    days = reading.read(cells.footnote, period, sets)
+      else fail mistake(at, "the footnote can't be read with the page's key")
+
+    trains.push(PrintedTrain { name: cells.name, symbol: cells.symbol, days })
+  }
+
+  trains
+}
+
+// Returns each way in which a row is a name, a symbol and a footnote.
+fn splits(row: Str) -> List<Cells> {
+  var found = List<Cells>()
+  for name_end in 1..row.size {
+    if row[name_end - 1] == ' ' or not row.bytes[name_end..].starts_with("  ") { continue }
+    if split_at(row, name_end) is some(cells) { found.push(cells) }
+  }
+
+  found
+}
+
+fn split_at(row: Str, name_end: Int) -> Cells? {
+  name = row[..name_end]
+  (symbol, rest) = row[name_end..].trim_start().cut_text("  ")
+  footnote = (try rest).trim_start()
+  is_footnote = footnote.starts_with("Runs ") or footnote == "Does not run"
+  if not is_footnote or not symbols.is_symbol(symbol) or names.key(name).is_empty() { return none }
+  Cells { name, symbol, footnote }
+}
+
+// The rows are at the top of the page, so a train's position is also its line's.
+fn check_trains(trains: [PrintedTrain]) {
+  var by_name = Map<Text, Int>(), by_symbol = Map<Text, Int>(), by_days = Map<DaySet, Int>()
+  for at, train in trains {
+    same_name = by_name.get_or_insert(names.key(train.name), at)
+    if same_name != at {
+      fail mistake(at, "\"{train.name}\" is also on line {same_name + 1}")
+    }
+
+    same_symbol = by_symbol.get_or_insert(train.symbol, at)
+    if trains[same_symbol].days != train.days {
+      fail mistake(at, "{train.symbol} stands for other dates on line {same_symbol + 1}")
+    }
+
+    same_days = by_days.get_or_insert(train.days, at)
+    if trains[same_days].symbol != train.symbol {
+      fail mistake(at, "the same dates have another symbol on line {same_days + 1}")
+    }
+  }
+}

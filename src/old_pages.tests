@@ -1,0 +1,104 @@
+import ./samples { dates_of, year_2027 }
+
+const how_to_read = "Where two parts of a footnote disagree, the later one holds.\n"
+const valid = "Valid 13 Dec 2026–11 Dec 2027. Ranges include both ends.\n"
+
+fn first_edition(rows: Str, key: Str = "") -> Text { "{rows}\n{valid}{how_to_read}{key}" }
+
+// Each train with its symbol and dates, or why the page is refused.
+fn outcome(page: [u8]) -> Text {
+  period = year_2027()
+  edition = parse(page, period) catch e { return "line {e.line_number}: {e.message}" }
+  edition.trains
+    .map(train => "{train.name}|{train.symbol}|{dates_of(period, train.days)}")
+    .join("\n")
+}
+
+const sample_rows = """
+  IC 1521    A  Runs 5 May
+  the 08:15  B  Runs on the 10:30 fair; also 1 Jan
+  Liège      C  Does not run
+  7          A  Runs Wednesdays 3–9 May
+
+  """
+
+const sample_key = "the 10:30 fair: 3, 10 Jul\n"
+
+test "a page is read with its own key, whatever its line ends" {
+  page =
+    each("", "\u{feff}") + first_edition(sample_rows, sample_key).replace("\n", each("\n", "\r\n"))
+  expect outcome(page) == """
+    IC 1521|A|2027-05-05
+    the 08:15|B|2027-01-01 2027-07-03 2027-07-10
+    Liège|C|
+    7|A|2027-05-05
+    """
+}
+
+test "a page may have no trains, or columns that don't line up" {
+  expect outcome(first_edition("")) == ""
+  expect outcome(first_edition("1  A  Runs 1 Jan\nIC  22    AB  Does not run\n"))
+    == "1|A|2027-01-01\nIC  22|AB|"
+}
+
+test "a page that's cut short anywhere is refused" {
+  page = first_edition(sample_rows, sample_key).replace("\n", each("\n", "\r\n"))
+  for size in 0..page.size {
+    expect parse(page.bytes[..size], year_2027()) fails Mistake { .. }
+  }
+
+  expect outcome("") == "line 1: {cut_short}"
+  expect outcome(page.bytes[..page.size - 1]) == "line 8: {cut_short}"
+}
+
+test "a page for another period is refused" {
+  expect outcome(first_edition("").replace("11 Dec", "10 Dec"))
+    == "line 2: the page is for another period: expected \"{valid.trim()}\""
+}
+
+test "what isn't a page is refused" {
+  expect outcome("period: 2026-12-13..2027-12-11\ntrain 1:\n") == "line 2: {cut_short}"
+  expect outcome("Dear editor,\n\nHere it is.\n") == "line 3: expected \"{valid.trim()}\""
+  expect outcome("\n{valid}fair: 1 Jan\n") == "line 3: expected \"{how_to_read.trim()}\""
+  expect outcome(first_edition("") + first_edition(""))
+    == "line 4: expected the page to end after its key"
+
+  expect outcome(concat(["caf", [0xe9], first_edition("  A  Runs daily\n")]))
+    == "line 1: the line isn't UTF-8"
+  expect outcome(first_edition("1{each("\r", "\t", "\u{1b}", "\u{2028}")}2  A  Runs daily\n"))
+    == "line 1: the line has a character that can't be printed"
+}
+
+test "a row needs a name, a symbol and a footnote that the page's key explains" {
+  row = each(
+    "1 A  Runs daily",
+    "1  A Runs daily",
+    "1  a  Runs daily",
+    "1  A  not 5 May",
+    "\u{200b}  A  Runs daily",
+    "A  Runs daily",
+    "1  A",
+  )
+  expect outcome(first_edition("{row}\n"))
+    == "line 1: expected a train, its symbol and its footnote"
+
+  footnote = each("Runs on public holidays", "Runs 29 Feb", "Runs sometimes")
+  expect outcome(first_edition("1  A  Runs daily\n2  B  {footnote}\n"))
+    == "line 2: the footnote can't be read with the page's key"
+}
+
+test "the key needs each set's name once, and its dates" {
+  expect outcome(first_edition("", each("fair\n", "fair: \n", ": 1 Jan\n", "fair: 1 Dec\n")))
+    == "line 4: expected a holiday set and its dates"
+  expect outcome(first_edition("", "fair: 1 Jan\nFair: 2 Jan\n"))
+    == "line 5: \"Fair\" is listed twice"
+}
+
+test "a page that disagrees with itself is refused" {
+  expect outcome(first_edition("IC 1  A  Runs daily\nic\u{a0}1  A  Runs daily\n"))
+    == "line 2: \"ic\u{a0}1\" is also on line 1"
+  expect outcome(first_edition("1  A  Runs daily\n2  B  Runs 1 Jan\n3  B  Runs 2 Jan\n"))
+    == "line 3: B stands for other dates on line 2"
+  expect outcome(first_edition("1  A  Runs 1, 2 Jan\n2  B  Runs 1–2 Jan\n"))
+    == "line 2: the same dates have another symbol on line 1"
+}
