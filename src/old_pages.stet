@@ -1,5 +1,6 @@
 // Reads a page that the program printed earlier, from nothing but what's on it.
 import big
+import unicode
 import ./editions { Edition, PrintedTrain }
 import ./holidays { HolidaySet }
 import ./layout
@@ -95,12 +96,11 @@ fn split_name(line: Str) -> (Str, Str)? {
   (name, try rest)
 }
 
-type Cells { name: Str, symbol: Str, footnote: Str }
+type Cells { name: Str, symbol: Str, symbol_column: Int, footnote: Str }
 
 fn read_rows(rows: [Str], sets: [HolidaySet], period: Period) -> List<PrintedTrain> {
   var trains = List<PrintedTrain>()
-  for at, row in rows {
-    [cells] = splits(row) else fail mistake(at, "expected a train, its symbol and its footnote")
+  for at, cells in split_rows(rows, sets, period) {
     days = reading.read(cells.footnote, period, sets)
       else fail mistake(at, "the footnote can't be read with the page's key")
 
@@ -108,6 +108,36 @@ fn read_rows(rows: [Str], sets: [HolidaySet], period: Period) -> List<PrintedTra
   }
 
   trains
+}
+
+// A train's or a holiday set's name may look like the rest of a row, as "x  A  Runs daily" does.
+// The rows are then split where their symbols line up.
+fn split_rows(rows: [Str], sets: [HolidaySet], period: Period) -> List<Cells> {
+  choices = rows.map(row => splits(row))
+  if choices.find_where(ways => ways.is_empty()) is some(at) {
+    fail mistake(at, "expected a train, its symbol and its footnote")
+  }
+
+  unclear = choices.find_where(ways => ways.size > 1) else return choices.map(ways => ways[0])
+  var tables = choices[unclear].filter_map(cells => split_at_column(choices, cells.symbol_column))
+  if tables.size > 1 { tables.retain(cells => fits_key(cells, sets, period)) }
+  [only] = tables else fail mistake(unclear, "it isn't clear where the train's name ends")
+  only
+}
+
+fn split_at_column(choices: [List<Cells>], column: Int) -> List<Cells>? {
+  var rows = List<Cells>()
+  for ways in choices {
+    rows.push(try ways.first_where(cells => cells.symbol_column == column))
+  }
+
+  rows
+}
+
+// The key of a printed page has every set that a footnote mentions, and no other.
+fn fits_key(rows: [Cells], sets: [HolidaySet], period: Period) -> Bool {
+  rows.all(cells => reading.read(cells.footnote, period, sets) is not none)
+    and sets.all(set => rows.any(cells => "{cells.footnote};".contains(" {set.name};")))
 }
 
 // Returns each way in which a row is a name, a symbol and a footnote.
@@ -123,11 +153,14 @@ fn splits(row: Str) -> List<Cells> {
 
 fn split_at(row: Str, name_end: Int) -> Cells? {
   name = row[..name_end]
-  (symbol, rest) = row[name_end..].trim_start().cut_text("  ")
+  after_gap = row[name_end..].trim_start()
+  (symbol, rest) = after_gap.cut_text("  ")
   footnote = (try rest).trim_start()
   is_footnote = footnote.starts_with("Runs ") or footnote == "Does not run"
   if not is_footnote or not symbols.is_symbol(symbol) or names.key(name).is_empty() { return none }
-  Cells { name, symbol, footnote }
+
+  gap = row.size - name_end - after_gap.size
+  Cells { name, symbol, symbol_column: unicode.display_width(name) + gap, footnote }
 }
 
 // The rows are at the top of the page, so a train's position is also its line's.

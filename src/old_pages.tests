@@ -1,3 +1,4 @@
+import ./report
 import ./samples { dates_of, year_2027 }
 
 const how_to_read = "Where two parts of a footnote disagree, the later one holds.\n"
@@ -101,4 +102,78 @@ test "a page that disagrees with itself is refused" {
     == "line 3: B stands for other dates on line 2"
   expect outcome(first_edition("1  A  Runs 1, 2 Jan\n2  B  Runs 1–2 Jan\n"))
     == "line 2: the same dates have another symbol on line 1"
+}
+
+test "a name that looks like the rest of a row ends where the columns and the key say" {
+  key = "x  B  Runs 1 Jan: 3 Jul\n"
+  expect outcome(first_edition("1  A  Runs 2 Jan  A  Runs 1 Jan\n"))
+    == "1  A  Runs 2 Jan|A|2027-01-01"
+  expect outcome(first_edition("1  A  Runs on x  B  Runs 1 Jan\n", key)) == "1|A|2027-07-03"
+
+  rows = """
+    1  A  Runs on x  B  Runs 1 Jan
+    東京             A  Runs on x  B  Runs 1 Jan
+
+    """
+
+  expect outcome(first_edition(rows, key)) == "1  A  Runs on x|B|2027-01-01\n東京|A|2027-07-03"
+  expect outcome(first_edition(rows)) == "line 2: the footnote can't be read with the page's key"
+}
+
+// These trains may be "1" and "2", or "1  A  Runs on x" and "2  B  Runs on y".
+test "a page that can be read in two ways is refused" {
+  rows = """
+    1  A  Runs on x  A  Runs daily; not on y  B  Runs daily
+    2  B  Runs on y  B  Runs daily; not on x  A  Runs daily
+
+    """
+
+  key = "x  A  Runs daily: 1–3 Jul\ny  B  Runs daily: 3–5 Jul\n"
+  expect outcome(first_edition(rows, key)) == "line 1: it isn't clear where the train's name ends"
+}
+
+const name_pieces: List<Text> = [
+  "  A  Runs daily",
+  "  B  Does not run",
+  "  AA  Runs on fair",
+  "  A",
+  "  ",
+  " ",
+  "; not 5 May",
+  "08:15",
+  "東京",
+  "❤\u{fe0f}",
+  "\u{feff}",
+  "\u{200d}",
+  "\u{a0}",
+  "Valid",
+  "fair",
+  "#",
+]
+
+data DrawnName { pieces: [u8?; 3], rest: Text? }
+
+fn DrawnName.text(self) -> Text {
+  @pieces.filter_map(pick => name_pieces[Int(try pick) % name_pieces.size]).join("")
+    + (@rest else "")
+}
+
+test "a printed page reads back, whatever its names" (set: DrawnName, trains: [DrawnName?; 3]) {
+  dates = [
+    "2027-01-05 2027-02-10 2027-03-11 2027-04-07 2027-05-03 2027-06-08 2027-07-09 2027-08-05 2027-09-01",
+    "2027-05-05",
+    "",
+  ]
+
+  var file = "period: 2026-12-13..2027-12-11\nholidays x{set.text()}: {dates[0]}\n"
+  for at, train in trains {
+    if train is some(name) { file.add("train {name.text()}{at}: {dates[at]}\n") }
+  }
+
+  timetable = timetables.parse(file) catch _ { return }  // No page is printed for such names.
+  page = report.page(timetable)
+  edition = parse(layout.lines(page).join("\n") + "\n", timetable.period)
+  expect edition.trains.map(train => (names.key(train.name), train.days))
+    == timetable.trains.map(train => (names.key(train.name), train.days))
+  expect edition.trains.map(train => train.symbol) == page.rows.map(row => row.symbol)
 }
