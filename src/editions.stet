@@ -9,3 +9,9 @@ pub data Edition {
 }
 
 pub data PrintedTrain { name: Text, symbol: Text, days: DaySet }
+
+// What comes before the first edition.
+pub fn Edition.blank() -> Edition { Edition { number: big.Integer.from_int(0), trains: [] } }
+
+// Every symbol that this edition or an earlier one has used.
+pub fn Edition.symbols(self) -> List<Text> { @trains.map(train => train.symbol) + @retired }

@@ -1,5 +1,6 @@
 // What the page says: each train with its symbol and footnote, and then a key.
 import ./clauses { Span }
+import ./editions { Edition }
 import ./footnotes { Footnote }
 import ./holidays { HolidaySet, have_distinct_names }
 import ./periods { DaySet, Period }
@@ -57,7 +58,7 @@ fn rows(timetable: Timetable) -> List<Row> {
   claim are_rows_of(result, timetable)
   claim have_one_symbol_per_footnote(result)
 
-  train_symbols = symbols.assign(timetable.trains)
+  train_symbols = symbols.assign(timetable.trains, Edition.blank())
   var written = Map<DaySet, Footnote>(), out = List<Row>()
   for at, train in timetable.trains {
     invariant out.size == at

@@ -1,9 +1,10 @@
 // Gives out the footnotes' symbols: A to Z, then AA, AB and so on, in order of first use.
-import ./periods { DaySet }
+import ./editions { Edition }
 import ./timetables { Train }
 
-// Returns a symbol for each train.
-pub fn assign(trains: [Train]) -> List<Text> {
+// Returns a symbol for each train. Dates keep the one that they had in the previous edition, and
+// other dates get one that has never been used.
+pub fn assign(trains: [Train], previous: Edition) -> List<Text> {
   claim result.size == trains.size
   claim every i in 0..trains.size {
     every j in 0..trains.size {
@@ -11,7 +12,8 @@ pub fn assign(trains: [Train]) -> List<Text> {
     }
   }
 
-  var given = Map<DaySet, Text>(), highest = "", symbols = List<Text>()
+  var given = Map.of(previous.trains, train => (train.days, train.symbol))
+  var highest = highest_of(previous.symbols()), symbols = List<Text>()
   for at, train in trains {
     invariant symbols.size == at
     invariant every _, symbol in given { not is_before(highest, symbol) }
@@ -34,12 +36,28 @@ pub fn assign(trains: [Train]) -> List<Text> {
   symbols
 }
 
+// Returns, in order, the symbols that have been used and no longer are.
+pub fn retired(previous: Edition, in_use: [Text]) -> List<Text> {
+  var dropped = Set.of(previous.symbols()).difference(Set.of(in_use)).keys()
+  dropped.sort_with((a, b) => is_before(a, b))
+  dropped
+}
+
 pub fn is_symbol(text: Str) -> Bool {
   not text.is_empty() and text.bytes.all(letter => letter is 'A'..='Z')
 }
 
 // Z comes before AA.
-pub fn is_before(a: Str, b: Str) -> Bool { a.size < b.size or (a.size == b.size and a < b) }
+fn is_before(a: Str, b: Str) -> Bool { a.size < b.size or (a.size == b.size and a < b) }
+
+fn highest_of(symbols: [Text]) -> Text {
+  var highest = ""
+  for symbol in symbols {
+    if is_before(highest, symbol) { highest = symbol }
+  }
+
+  highest
+}
 
 // It counts in letters, so there's no last symbol. The first is the one after "".
 fn after(symbol: Str) -> Text {

@@ -1,3 +1,5 @@
+import ./editions { PrintedTrain }
+
 expect ["", "A", "Y", "Z", "AA", "AZ", "ZZ", "AZZ"].map(symbol => after(symbol)).join(" ")
   == "A B Z AA AB BA AAA BAA"
 
@@ -19,5 +21,37 @@ test "symbols are given in order of first use, and used again" {
     [false, false],
     [false, true],
   ]
-  expect assign(day_sets.map(days => Train { name: "", days })).join(" ") == "A B A C B"
+  expect assign(day_sets.map(days => Train { name: "", days }), Edition.blank()).join(" ")
+    == "A B A C B"
+}
+
+// Each digit stands for a different set of dates.
+fn day_set(digit: u8) -> List<Bool> { List.filled_by(10, at => at == digit - '0') }
+
+// Reads "1A 2B" as two trains with their dates and symbols.
+fn edition(rows: Str, no_longer_used: Str = "") -> Edition {
+  Edition {
+    ..Edition.blank(),
+    trains: rows.words()
+      .map(row => PrintedTrain { name: "", symbol: row[1..], days: day_set(row[0]) }),
+    retired: no_longer_used.words().map(word => "{word}"),
+  }
+}
+
+// The symbols of trains with these dates, and then those that are no longer in use.
+fn next(previous: Edition, digits: Str) -> Text {
+  in_use = assign(digits.bytes.map(digit => Train { name: "", days: day_set(digit) }), previous)
+  "{in_use.join(" ")} / {retired(previous, in_use).join(" ")}"
+}
+
+test "dates keep their symbol, and other dates go on after the highest" {
+  expect next(edition("1A 2B 3C"), "4314") == "D C A D / B"
+  expect next(edition("1AA 2Z"), "32") == "AB Z / AA"
+  expect next(edition("1A", "Z C"), "21") == "AA A / C Z"
+  expect next(edition("1{"Z".repeat(20)}"), "12") == "{"Z".repeat(20)} {"A".repeat(21)} / "
+}
+
+test "a symbol that's dropped is listed once, in order, and never used again" {
+  expect next(edition("1AA 1AA 2B", "Z A A"), "") == " / A B Z AA"
+  expect next(edition("", "A"), "1") == "B / A"
 }
