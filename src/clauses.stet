@@ -10,6 +10,21 @@ pub data Span { first: Size, last: Size } where first <= last
 pub fn Span.has(self, at: Int) -> Bool { @first <= at <= @last }
 pub fn Span.size(self) -> Int { @last - @first + 1 }
 
+// Joins days that follow each other into one span.
+pub fn spans_of(days: [Bool]) -> List<Span> {
+  var spans = List<Span>()
+  for at, is_included in days {
+    if not is_included { continue }
+    if edit spans.last() is some(span) and span.last == at - 1 {
+      span.last = at
+    } else {
+      spans.push(Span { first: at, last: at })
+    }
+  }
+
+  spans
+}
+
 // One Bool for each day of the week, from Monday on.
 pub type Weekdays = [Bool; 7]
 

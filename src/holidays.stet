@@ -1,6 +1,6 @@
 // Named sets of days, such as the school holidays, which a footnote can mention in place of dates.
 import time { Date }
-import ./clauses { Clause, Span }
+import ./clauses { Clause, Span, spans_of }
 import ./periods { Day, Period }
 
 pub data HolidaySet { name: Text, spans: List<Span> }
@@ -10,17 +10,7 @@ pub fn HolidaySet.of(take name: Text, days: [Bool]) -> HolidaySet {
   claim every span in result.spans { span.last < days.size }
   claim every at, is_holiday in days { result.has(at) == is_holiday }
 
-  var spans = List<Span>()
-  for at, is_holiday in days {
-    if not is_holiday { continue }
-    if edit spans.last() is some(span) and span.last == at - 1 {
-      span.last = at
-    } else {
-      spans.push(Span { first: at, last: at })
-    }
-  }
-
-  HolidaySet { name, spans }
+  HolidaySet { name, spans: spans_of(days) }
 }
 
 pub fn HolidaySet.has(self, at: Size) -> Bool { @spans.any(span => span.has(at)) }

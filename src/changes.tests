@@ -1,0 +1,68 @@
+import ./clauses { Clause, running_days }
+import ./samples { date, spans, year_2027 }
+
+fn printed(name: Str, symbol: Str, dates: Str) -> PrintedTrain {
+  period = year_2027()
+  days = running_days([Clause { runs: true, spans: spans(period, dates) }], period)
+  PrintedTrain { name, symbol, days }
+}
+
+test "new and changed trains come in the later order, and withdrawn ones in the earlier order" {
+  earlier: List<PrintedTrain> = [
+    printed("9", "A", "2027-01-01"),
+    printed("IC 1", "B", "2027-05-05 2027-06-12..2027-06-13"),
+    printed("8", "A", "2027-01-01"),
+    printed("SPR 2", "A", "2027-01-01"),
+    printed("3", "C", ""),
+  ]
+
+  later: List<PrintedTrain> = [
+    printed("3", "A", "2027-01-01"),
+    printed("spr\u{a0}2", "A", "2027-01-01"),
+    printed("4", "C", ""),
+    printed("ic  1", "D", "2027-02-01..2027-02-28 2027-05-05"),
+  ]
+
+  expected: List<Change> = [
+    :altered("3", Alteration { old_symbol: "C", new_symbol: "A", gains: "1 Jan", losses: none }),
+    :added("4", "C"),
+    :altered("ic  1", Alteration {
+      old_symbol: "B",
+      new_symbol: "D",
+      gains: "in Feb",
+      losses: "12–13 Jun",
+    }),
+    :withdrawn("9", "A"),
+    :withdrawn("8", "A"),
+  ]
+
+  expect between(earlier, later, year_2027()) == expected
+  expect between(later, later, year_2027()).is_empty()
+}
+
+// The train starts or stops running at each of these positions.
+fn switching_at(switches: [u16], period: Period) -> PrintedTrain {
+  days = List.filled_by(
+    period.size(),
+    at => switches.count(day => Int(day) % period.size() <= at) % 2 == 1,
+  )
+  PrintedTrain { name: "1", symbol: "A", days }
+}
+
+test "any gains and losses lead from the old dates to the new, in any period" (
+  start: u16,
+  days_short: u16,
+  old_switches: List<u16>,
+  new_switches: List<u16>,
+) {
+  first = date("2020-01-01").plus_days(start) else panic("that's before the year 9999")
+  last = first.plus_days(370 - Int(days_short) % 371) else panic("that's before the year 9999")
+  period = Period.between(first, last)
+  was = switching_at(old_switches, period)
+  now = switching_at(new_switches, period)
+  change = alteration(was, now, period)
+  gains = reading.read_dates(change.gains else "", period) else period.no_days()
+  losses = reading.read_dates(change.losses else "", period) else period.no_days()
+  expect List.filled_by(period.size(), at => (was.days[at] or gains[at]) and not losses[at])
+    == now.days
+}
