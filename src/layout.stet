@@ -1,5 +1,9 @@
-// Lays a page out in lines: a table with a row for each train, a blank line, and then the key.
+// Lays a page out in lines: a table with a row for each train, a blank line, and then the key. A
+// later edition ends with another blank line and its changes.
+import big
 import unicode
+import ./changes { Change }
+import ./editions { Edition }
 import ./periods { Period }
 import ./report { Page, Row }
 import ./wording
@@ -7,6 +11,8 @@ import ./wording
 const min_gap = 2  // The spaces between two columns.
 
 pub const how_to_read: Str = "Where two parts of a footnote disagree, the later one holds."
+pub const no_changes: Str = "No train has changed."
+pub const retired_label: Str = "Symbols no longer in use: "
 
 // Every row has its line, and so has every entry of the key. Between them are the blank line and
 // two lines on how to read the page.
@@ -44,9 +50,11 @@ pub fn lines(page: Page) -> List<Text> {
   for row in page.rows { out.push(row_line(row, train_width, symbol_width)) }
 
   out.push("")
-  out.push(validity(page.period))
+  label = if page.changes is none { "" } else { "Edition {page.edition.number}. " }
+  out.push(label + validity(page.period))
   out.push(how_to_read)
   for entry in page.key { out.push("{entry.name}: {entry.dates}") }
+  if page.changes is some(all_changes) { out += change_lines(all_changes, page.edition) }
 
   out
 }
@@ -63,4 +71,29 @@ pub fn validity(period: Period) -> Text {
   first = wording.full_date_text(period.days[0].date)
   last = wording.full_date_text(period.days[period.size() - 1].date)
   "Valid {first}–{last}. Ranges include both ends."
+}
+
+fn change_lines(all_changes: [Change], edition: Edition) -> List<Text> {
+  var out: List<Text> = ["", changes_heading(edition.number)]
+  out += all_changes.map(change => change_line(change))
+  if all_changes.is_empty() { out.push(no_changes) }
+  out.push(
+    retired_label + if edition.retired.is_empty() { "none" } else { edition.retired.join(", ") }
+  )
+  out
+}
+
+pub fn changes_heading(number: big.Integer) -> Text { "Changes since edition {number.sub_int(1)}:" }
+
+fn change_line(change: Change) -> Text {
+  match change {
+    :added(name, symbol) => "{name}: new, {symbol}"
+    :withdrawn(name, symbol) => "{name}: withdrawn, was {symbol}"
+    :altered(name, alteration) => {
+      var line = "{name}: {alteration.old_symbol} is now {alteration.new_symbol}"
+      if alteration.gains is some(dates) { line.add("; gains {dates}") }
+      if alteration.losses is some(dates) { line.add("; loses {dates}") }
+      line
+    }
+  }
 }

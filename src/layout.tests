@@ -1,3 +1,4 @@
+import ./changes { Alteration }
 import ./footnotes { Footnote }
 import ./samples { year_2027 }
 
@@ -5,9 +6,13 @@ fn row(train: Str, symbol: Str) -> Row {
   Row { train, symbol, footnote: Footnote { clauses: [], text: "Does not run" } }
 }
 
+fn first_edition(rows: [Row]) -> Page {
+  Page { period: year_2027(), rows, key: [], edition: Edition.blank().next([]), changes: none }
+}
+
 test "the columns line up, whatever the width of a name or a symbol" {
   rows: List<Row> = [row("Liège", "A"), row("東京", "AA"), row("7", "B")]
-  expect lines(Page { period: year_2027(), rows, key: [] })[..4].join("\n") == """
+  expect lines(first_edition(rows))[..4].join("\n") == """
     Liège  A   Does not run
     東京   AA  Does not run
     7      B   Does not run
@@ -16,9 +21,42 @@ test "the columns line up, whatever the width of a name or a symbol" {
 }
 
 test "a page with no trains still says when it's valid" {
-  expect lines(Page { period: year_2027(), rows: [], key: [] }).join("\n") == """
+  expect lines(first_edition([])).join("\n") == """
 
     Valid 13 Dec 2026–11 Dec 2027. Ranges include both ends.
     Where two parts of a footnote disagree, the later one holds.
     """
+}
+
+fn tenth_edition(all_changes: [Change], retired: [Text]) -> Text {
+  edition = Edition { number: big.Integer.from_int(10), trains: [], retired }
+  lines(Page { ..first_edition([]), edition, changes: copy all_changes }).join("\n")
+}
+
+test "a later edition has its number, and ends with its changes" {
+  both = Alteration { old_symbol: "B", new_symbol: "E", gains: "5 May", losses: "12–13 Jun" }
+  all_changes: List<Change> = [
+    :added("1", "D"),
+    :altered("2", both),
+    :altered("3", Alteration { ..both, gains: none }),
+    :altered("4", Alteration { ..both, losses: none }),
+    :withdrawn("5", "C"),
+  ]
+
+  expect tenth_edition(all_changes, ["B", "C"]) == """
+
+    Edition 10. Valid 13 Dec 2026–11 Dec 2027. Ranges include both ends.
+    Where two parts of a footnote disagree, the later one holds.
+
+    Changes since edition 9:
+    1: new, D
+    2: B is now E; gains 5 May; loses 12–13 Jun
+    3: B is now E; loses 12–13 Jun
+    4: B is now E; gains 5 May
+    5: withdrawn, was C
+    Symbols no longer in use: B, C
+    """
+
+  expect tenth_edition([], [])
+    .ends_with("9:\nNo train has changed.\nSymbols no longer in use: none")
 }

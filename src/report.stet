@@ -1,15 +1,22 @@
-// What the page says: each train with its symbol and footnote, and then a key.
+// What the page says: each train with its symbol and footnote, a key, and what has changed.
+import ./changes { Change }
 import ./clauses { Span }
 import ./editions { Edition }
 import ./footnotes { Footnote }
 import ./holidays { HolidaySet, have_distinct_names }
 import ./periods { DaySet, Period }
 import ./reading
-import ./symbols
 import ./timetables { Timetable }
 import ./wording
 
-pub data Page { period: Period, rows: List<Row>, key: List<KeyEntry> }
+pub data Page {
+  period: Period,
+  rows: List<Row>,
+  key: List<KeyEntry>,
+  edition: Edition,
+  changes: List<Change>?,  // A first edition has none.
+}
+
 pub data Row { train: Text, symbol: Text, footnote: Footnote }
 pub data KeyEntry { name: Text, dates: Text }
 
@@ -22,14 +29,22 @@ pub spec fn is_page_of(page: Page, timetable: Timetable) -> Bool {
     and has_each_name_once(page.key)
 }
 
-pub fn page(timetable: Timetable) -> Page {
+pub fn page(timetable: Timetable, previous: Edition? = none) -> Page {
   proved require have_distinct_names(timetable.holidays)
 
   claim is_page_of(result, timetable)
 
-  all_rows = rows(timetable)
-  key = holidays_key(timetable, all_rows)
-  Page { period: timetable.period, rows: all_rows, key }
+  edition = (previous else Edition.blank()).next(timetable.trains)
+  all_rows = rows(timetable, edition)
+  Page {
+    period: timetable.period,
+    rows: all_rows,
+    key: holidays_key(timetable, all_rows),
+    edition,
+    changes: previous.map(
+      earlier => changes.between(earlier.trains, edition.trains, timetable.period)
+    ),
+  }
 }
 
 spec fn are_rows_of(all_rows: [Row], timetable: Timetable) -> Bool {
@@ -53,12 +68,11 @@ spec fn have_one_symbol_per_footnote(all_rows: [Row]) -> Bool {
   }
 }
 
-fn rows(timetable: Timetable) -> List<Row> {
+fn rows(timetable: Timetable, edition: Edition) -> List<Row> {
   spec trains = timetable.trains
   claim are_rows_of(result, timetable)
   claim have_one_symbol_per_footnote(result)
 
-  train_symbols = symbols.assign(timetable.trains, Edition.blank())
   var written = Map<DaySet, Footnote>(), out = List<Row>()
   for at, train in timetable.trains {
     invariant out.size == at
@@ -68,7 +82,7 @@ fn rows(timetable: Timetable) -> List<Row> {
 
     invariant every i, row in out {
       row.train == trains[i].name
-        and row.symbol == train_symbols[i]
+        and row.symbol == edition.trains[i].symbol
         and written.get(trains[i].days) == row.footnote
     }
 
@@ -76,7 +90,8 @@ fn rows(timetable: Timetable) -> List<Row> {
       written[train.days] = footnotes.write(train.days, timetable.period, timetable.holidays)
     }
 
-    out.push(Row { train: train.name, symbol: train_symbols[at], footnote: written[train.days] })
+    symbol = edition.trains[at].symbol
+    out.push(Row { train: train.name, symbol, footnote: written[train.days] })
   }
 
   out

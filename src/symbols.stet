@@ -13,7 +13,7 @@ pub fn assign(trains: [Train], previous: Edition) -> List<Text> {
   }
 
   var given = Map.of(previous.trains, train => (train.days, train.symbol))
-  var highest = highest_of(previous.symbols()), symbols = List<Text>()
+  var highest = highest_of(previous.used_symbols()), symbols = List<Text>()
   for at, train in trains {
     invariant symbols.size == at
     invariant every _, symbol in given { not is_before(highest, symbol) }
@@ -38,7 +38,7 @@ pub fn assign(trains: [Train], previous: Edition) -> List<Text> {
 
 // Returns, in order, the symbols that have been used and no longer are.
 pub fn retired(previous: Edition, in_use: [Text]) -> List<Text> {
-  var dropped = Set.of(previous.symbols()).difference(Set.of(in_use)).keys()
+  var dropped = Set.of(previous.used_symbols()).difference(Set.of(in_use)).keys()
   dropped.sort_with((a, b) => is_before(a, b))
   dropped
 }
