@@ -13,17 +13,16 @@ import ./timetables { Mistake }
 pub fn parse(bytes: [u8], period: Period) -> Edition {
   lines = split_lines(bytes)
   rows_end = end_of_part(lines, 0)
-  check_validity(line_at(lines, rows_end + 1), rows_end + 1, period)
+  number = read_validity(lines, rows_end + 1, period)
   expect_line(lines, rows_end + 2, layout.how_to_read)
   key_end = end_of_part(lines, rows_end + 3)
   sets = read_key(lines, rows_end + 3, key_end, period)
-  if key_end < lines.size {
-    fail mistake(key_end, "expected the page to end after its key")
-  }
+  retired = read_changes(lines, key_end, number, period)
 
   trains = read_rows(lines[..rows_end], sets, period)
   check_trains(trains)
-  Edition { number: big.Integer.from_int(1), trains }
+  check_retired(retired, lines.size - 1, trains)
+  Edition { number, trains, retired }
 }
 
 // In this module, `at` counts lines from 0.
@@ -64,13 +63,25 @@ fn expect_line(lines: [Str], at: Int, expected: Str) {
   if line_at(lines, at) != expected { fail mistake(at, "expected \"{expected}\"") }
 }
 
-fn check_validity(text: Str, at: Int, period: Period) {
+// Returns the edition's number.
+fn read_validity(lines: [Str], at: Int, period: Period) -> big.Integer {
+  (number, text) = split_number(line_at(lines, at))
+    else fail mistake(at, "expected an edition number of 2 or more")
+
   expected = layout.validity(period)
-  if text == expected { return }
+  if text == expected { return number }
 
   is_other_period = text.starts_with("Valid ") and text.cut('.').1 == expected.cut('.').1
   reason = if is_other_period { "the page is for another period: " } else { "" }
   fail mistake(at, "{reason}expected \"{expected}\"")
+}
+
+// A page without an edition number is edition 1.
+fn split_number(line: Str) -> (big.Integer, Str)? {
+  numbered = line.strip_prefix("Edition ") else return (big.Integer.from_int(1), line)
+  (digits, rest) = numbered.cut_text(". ")
+  if digits.get(0) is not some('1'..='9') or digits == "1" { return none }
+  (try big.Integer.parse_decimal(digits, max_digits: digits.size), try rest)
 }
 
 fn read_key(lines: [Str], start: Int, end: Int, period: Period) -> List<HolidaySet> {
@@ -94,6 +105,57 @@ fn split_name(line: Str) -> (Str, Str)? {
   (name, rest) = line.cut_last_text(": ")
   if names.key(name).is_empty() { return none }
   (name, try rest)
+}
+
+// Reads all that follows the key, and returns the symbols that are no longer in use.
+fn read_changes(lines: [Str], key_end: Int, number: big.Integer, period: Period) -> List<Text> {
+  if number.to_int() == 1 {
+    if key_end < lines.size {
+      fail mistake(key_end, "expected the page to end after its key")
+    }
+
+    return []
+  }
+
+  expect_line(lines, key_end + 1, layout.changes_heading(number))
+  var at = key_end + 2
+  while is_change(line_at(lines, at), period) { at += 1 }
+  if at == key_end + 2 {
+    expect_line(lines, at, layout.no_changes)
+    at += 1
+  }
+
+  retired = read_retired(line_at(lines, at))
+    else fail mistake(at, "expected a train's change, or the symbols that are no longer in use")
+
+  if at + 1 < lines.size {
+    fail mistake(at + 1, "expected the page to end after its changes")
+  }
+
+  retired
+}
+
+fn is_change(line: Str, period: Period) -> Bool {
+  (_, change) = split_name(line) else return false
+  if (change.strip_prefix("new, ") else change.strip_prefix("withdrawn, was ")) is some(symbol) {
+    return symbols.is_symbol(symbol)
+  }
+
+  (before_losses, losses) = change.cut_text("; loses ")
+  (both_symbols, gains) = before_losses.cut_text("; gains ")
+  (was, some(now)) = both_symbols.cut_text(" is now ") else return false
+  dates = [gains, losses].filter_map(text => text)
+  symbols.is_symbol(was)
+    and symbols.is_symbol(now)
+    and not dates.is_empty()
+    and dates.all(text => reading.read_dates(text, period) is not none)
+}
+
+fn read_retired(line: Str) -> List<Text>? {
+  list = try line.strip_prefix(layout.retired_label)
+  if list == "none" { return [] }
+  retired = list.split_text(", ").map(symbol => "{symbol}")
+  if retired.all(symbol => symbols.is_symbol(symbol)) { retired } else { none }
 }
 
 type Cells { name: Str, symbol: Str, symbol_column: Int, footnote: Str }
@@ -181,5 +243,12 @@ fn check_trains(trains: [PrintedTrain]) {
     if trains[same_days].symbol != train.symbol {
       fail mistake(at, "the same dates have another symbol on line {same_days + 1}")
     }
+  }
+}
+
+fn check_retired(retired: [Text], retired_at: Int, trains: [PrintedTrain]) {
+  unused = Set.of(retired)
+  if trains.find_where(train => unused.has(train.symbol)) is some(at) {
+    fail mistake(at, "{trains[at].symbol} is no longer in use, according to line {retired_at + 1}")
   }
 }

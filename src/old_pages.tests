@@ -25,6 +25,19 @@ const sample_rows = """
 
 const sample_key = "the 10:30 fair: 3, 10 Jul\n"
 
+const sample_changes = """
+  Symbols no longer in use: new, A
+  the 08:15: D is now B; gains 1 Jan; loses in Feb, 3, 10 Mar
+  Liège: AA is now C; loses 5 May
+  No train has changed.: withdrawn, was E
+
+  """
+
+fn third_edition(changes: Str = sample_changes, retired: Str = "D, E, AA") -> Text {
+  "{sample_rows}\nEdition 3. {valid}{how_to_read}{sample_key}\n"
+    + "Changes since edition 2:\n{changes}Symbols no longer in use: {retired}\n"
+}
+
 test "a page is read with its own key, whatever its line ends" {
   page =
     each("", "\u{feff}") + first_edition(sample_rows, sample_key).replace("\n", each("\n", "\r\n"))
@@ -43,13 +56,14 @@ test "a page may have no trains, or columns that don't line up" {
 }
 
 test "a page that's cut short anywhere is refused" {
-  page = first_edition(sample_rows, sample_key).replace("\n", each("\n", "\r\n"))
+  page =
+    each(first_edition(sample_rows, sample_key), third_edition()).replace("\n", each("\n", "\r\n"))
   for size in 0..page.size {
     expect parse(page.bytes[..size], year_2027()) fails Mistake { .. }
   }
 
   expect outcome("") == "line 1: {cut_short}"
-  expect outcome(page.bytes[..page.size - 1]) == "line 8: {cut_short}"
+  expect outcome(page.bytes[..page.size - 1]) == "line {page.lines().size}: {cut_short}"
 }
 
 test "a page for another period is refused" {
@@ -176,4 +190,55 @@ test "a printed page reads back, whatever its names" (set: DrawnName, trains: [D
   expect edition.trains.map(train => (names.key(train.name), train.days))
     == timetable.trains.map(train => (names.key(train.name), train.days))
   expect edition.trains.map(train => train.symbol) == page.rows.map(row => row.symbol)
+}
+
+test "a later edition has its number and its symbols that are no longer in use" {
+  period = year_2027()
+  first = parse(first_edition(sample_rows, sample_key), period)
+  expect first.number.to_int() == 1 and first.retired.is_empty()
+
+  third = Edition { ..first, number: big.Integer.from_int(3), retired: ["D", "E", "AA"] }
+  expect parse(third_edition().replace("\n", each("\n", "\r\n")), period) == third
+  expect parse(third_edition("No train has changed.\n", "none"), period)
+    == Edition { ..third, retired: [] }
+
+  late = third_edition()
+    .replace("Edition 3", "Edition 1{"0".repeat(20)}")
+    .replace("edition 2", "edition {"9".repeat(20)}")
+  expect "{parse(late, period).number}" == "1{"0".repeat(20)}"
+}
+
+test "a later edition needs the right numbers and period" {
+  expect outcome(
+    third_edition().replace("n 3", "n {each("1", "0", "03", "-3", "+3", "3x", "1_0", "")}")
+  ) == "line 6: expected an edition number of 2 or more"
+  expect outcome(third_edition().replace("edition 2", "edition 1"))
+    == "line 10: expected \"Changes since edition 2:\""
+  expect outcome(third_edition().replace("Edition 3. ", ""))
+    == "line 9: expected the page to end after its key"
+  expect outcome(third_edition().replace("13 Dec", "14 Dec"))
+    == "line 6: the page is for another period: expected \"{valid.trim()}\""
+}
+
+test "a later edition's changes have to be well formed" {
+  unexpected = "expected a train's change, or the symbols that are no longer in use"
+  wrong = each(
+    "",
+    "1: new",
+    "1: new, b",
+    "1: A is now B",
+    "1: A is now B; gains 30 Feb",
+    "1: A is now B; loses 1 Jan; gains 2 Jan",
+    "No train has changed.",
+  )
+  expect outcome(third_edition("7: new, A\n{wrong}\n")) == "line 12: {unexpected}"
+  expect outcome(third_edition(retired: each("", "D,", "D E", "d", "D, none")))
+    == "line 15: {unexpected}"
+  expect outcome(third_edition("")) == "line 11: expected \"No train has changed.\""
+  expect outcome(third_edition() + "\n") == "line 16: expected the page to end after its changes"
+}
+
+test "a symbol can't be both in a row and no longer in use" {
+  expect outcome(third_edition(retired: "B, D"))
+    == "line 2: B is no longer in use, according to line 15"
 }
