@@ -1,18 +1,24 @@
-// running-days [FILE]
+// running-days [--previous OLD] [FILE]
 //
 // Reads the planners' dates from the named file, or from standard input if there's none, and prints
-// a footnote for each train.
+// a footnote for each train. Given a page that it printed earlier, it prints the next edition.
 import cli
 import io
 import system
+import ./editions { Edition }
 import ./layout
+import ./old_pages
+import ./periods { Period }
 import ./report
 import ./timetables
 
 // Turns the dates on which each train runs into a short footnote.
-data Options { file: cli.FileOrDash? }
+data Options {
+  file: cli.FileOrDash?,
+  previous: cli.File?,  // print the next edition of this page, keeping its symbols
+}
 
-Options is cli.Cli { file as "FILE" }
+Options is cli.Cli { file as "FILE", previous as "--previous OLD" }
 
 // Each case holds the message for the user.
 type Failure = bad_input(Text) | read_failed(Text) | write_failed(Text)
@@ -20,6 +26,13 @@ type Failure = bad_input(Text) | read_failed(Text) | write_failed(Text)
 fn read_input(file: cli.FileOrDash?) -> List<u8> {
   reader = io.reader_or_stdin(file?.path())
   reader.read_all()
+}
+
+fn read_previous(file: cli.File, period: Period) -> Edition {
+  page = io.reader(file.path()).read_all() catch e { fail Failure.read_failed("{e}") }
+  old_pages.parse(page, period) catch mistake {
+    fail Failure.bad_input("{file.text()}: line {mistake.line_number}: {mistake.message}")
+  }
 }
 
 fn print_lines(lines: [Text]) fails io.Error {
@@ -55,7 +68,8 @@ fn run(options: Options) {
     fail Failure.bad_input("line {mistake.line_number}: {mistake.message}")
   }
 
-  lines = layout.lines(report.page(timetable))
+  previous = options.previous.map(file => read_previous(file, timetable.period))
+  lines = layout.lines(report.page(timetable, previous))
   print_lines(lines) catch e {
     fail Failure.write_failed("the output is incomplete: {e.text()}")
   }

@@ -131,3 +131,217 @@ test "a reader that goes away ends the tool with 141" with scenarios {
     expect process.wait_for_exit(1m) == 141
   })
 }
+
+const first_edition = """
+  IC 1521   A  Runs daily
+  IC 1523   B  Runs daily; not 5 May
+  SPR 5412  C  Runs 27 Apr
+
+  Valid 13 Dec 2026–11 Dec 2027. Ranges include both ends.
+  Where two parts of a footnote disagree, the later one holds.
+
+  """
+
+const new_dates = """
+  period: 2026-12-13..2027-12-11
+  train Extra 28001: 2027-07-03 2027-07-10
+  train IC 1521: 2026-12-13..2027-12-11
+  train IC 1523: 2026-12-13..2027-06-11 2027-06-14..2027-12-11
+  """
+
+const second_edition = """
+  Extra 28001  D  Runs 3, 10 Jul
+  IC 1521      A  Runs daily
+  IC 1523      E  Runs daily; not 12–13 Jun
+
+  Edition 2. Valid 13 Dec 2026–11 Dec 2027. Ranges include both ends.
+  Where two parts of a footnote disagree, the later one holds.
+
+  Changes since edition 1:
+  Extra 28001: new, D
+  IC 1523: B is now E; gains 5 May; loses 12–13 Jun
+  SPR 5412: withdrawn, was C
+  Symbols no longer in use: B, C
+
+  """
+
+fn run_after(previous: [u8], input: Str) -> CommandResult {
+  scenarios.write_file("old.txt", previous)
+  run_command("--previous old.txt", input: input)
+}
+
+test "the next edition keeps its symbols and says what changed" with scenarios {
+  with_tool(() => {
+    scenarios.write_file("old.txt", first_edition)
+    scenarios.write_file("new.txt", new_dates)
+    expect run_command("--previous old.txt new.txt") == CommandResult { stdout: second_edition }
+  })
+}
+
+test "a symbol goes with its dates, whichever train has them" with scenarios {
+  previous = """
+    1  A  Runs daily
+    2  B  Runs 1 Jan
+    3  C  Does not run
+    4  D  Runs 3 Mar
+
+    Valid 13 Dec 2026–11 Dec 2027. Ranges include both ends.
+    Where two parts of a footnote disagree, the later one holds.
+
+    """
+
+  input = """
+    period: 2026-12-13..2027-12-11
+    train 1: 2027-01-01
+    train 2: 2026-12-13..2027-12-11
+    train 3: 2027-02-01..2027-03-31
+    train 5: 2027-03-03
+    train 6: 2027-02-01..2027-03-31
+    """
+
+  stdout = """
+    1  B  Runs 1 Jan
+    2  A  Runs daily
+    3  E  Runs daily in Feb–Mar
+    5  D  Runs 3 Mar
+    6  E  Runs daily in Feb–Mar
+
+    Edition 2. Valid 13 Dec 2026–11 Dec 2027. Ranges include both ends.
+    Where two parts of a footnote disagree, the later one holds.
+
+    Changes since edition 1:
+    1: A is now B; loses in Dec 2026, from 2 Jan
+    2: B is now A; gains in Dec 2026, from 2 Jan
+    3: C is now E; gains in Feb–Mar
+    5: new, D
+    6: new, E
+    4: withdrawn, was D
+    Symbols no longer in use: C
+
+    """
+
+  with_tool(() => {
+    expect run_after(previous, input) == CommandResult { stdout }
+  })
+}
+
+test "an old symbol is read with the old key, whatever the holiday sets are now" with scenarios {
+  previous = """
+    1  A  Runs daily; not during school holidays
+    2  A  Runs daily; not during school holidays
+
+    Valid 13 Dec 2026–11 Dec 2027. Ranges include both ends.
+    Where two parts of a footnote disagree, the later one holds.
+    school holidays: 20–28 Feb, 24 Apr–2 May, 17 Jul–29 Aug, 16–24 Oct
+
+    """
+
+  input = """
+    period: 2026-12-13..2027-12-11
+    holidays school holidays: 2027-02-20..2027-02-28 2027-04-24..2027-05-02 2027-06-04 2027-07-17..2027-08-29 2027-10-16..2027-10-24
+    train 1: 2026-12-13..2027-02-19 2027-03-01..2027-04-23 2027-05-03..2027-06-03 2027-06-05..2027-07-16 2027-08-30..2027-10-15 2027-10-25..2027-12-11
+    train 2: 2026-12-13..2027-02-19 2027-03-01..2027-04-23 2027-05-03..2027-07-16 2027-08-30..2027-10-15 2027-10-25..2027-12-11
+    """
+
+  stdout = """
+    1  B  Runs daily; not during school holidays
+    2  A  Runs daily; not during school holidays; also 4 Jun
+
+    Edition 2. Valid 13 Dec 2026–11 Dec 2027. Ranges include both ends.
+    Where two parts of a footnote disagree, the later one holds.
+    school holidays: 20–28 Feb, 24 Apr–2 May, 4 Jun, 17 Jul–29 Aug, 16–24 Oct
+
+    Changes since edition 1:
+    1: A is now B; loses 4 Jun
+    Symbols no longer in use: none
+
+    """
+
+  with_tool(() => {
+    expect run_after(previous, input) == CommandResult { stdout }
+  })
+}
+
+test "new symbols go on after those that are no longer in use" with scenarios {
+  previous = """
+    1  A  Runs 1 Mar
+    3  C  Runs 3 Mar
+
+    Edition 3. Valid 13 Dec 2026–11 Dec 2027. Ranges include both ends.
+    Where two parts of a footnote disagree, the later one holds.
+
+    Changes since edition 2:
+    No train has changed.
+    Symbols no longer in use: B, D, E, F, G, H, I, J, K, L, M, N, O, P, Q, R, S, T, U, V, W, X, Y, Z
+
+    """
+
+  input = """
+    period: 2026-12-13..2027-12-11
+    train 26: 2027-03-26
+    train 1: 2027-03-01
+    """
+
+  stdout = """
+    26  AA  Runs 26 Mar
+    1   A   Runs 1 Mar
+
+    Edition 4. Valid 13 Dec 2026–11 Dec 2027. Ranges include both ends.
+    Where two parts of a footnote disagree, the later one holds.
+
+    Changes since edition 3:
+    26: new, AA
+    3: withdrawn, was C
+    Symbols no longer in use: B, C, D, E, F, G, H, I, J, K, L, M, N, O, P, Q, R, S, T, U, V, W, X, Y, Z
+
+    """
+
+  with_tool(() => {
+    expect run_after(previous, input) == CommandResult { stdout }
+  })
+}
+
+test "another order, case or line end isn't a change" with scenarios {
+  previous = first_edition.replace("\n", "\r\n")
+  input = """
+    period: 2026-12-13..2027-12-11
+    train spr 5412: 2027-04-27
+    train IC 1523: 2026-12-13..2027-05-04 2027-05-06..2027-12-11
+    train IC 1521: 2026-12-13..2027-12-11
+    """
+
+  stdout = """
+    spr 5412  C  Runs 27 Apr
+    IC 1523   B  Runs daily; not 5 May
+    IC 1521   A  Runs daily
+
+    Edition 2. Valid 13 Dec 2026–11 Dec 2027. Ranges include both ends.
+    Where two parts of a footnote disagree, the later one holds.
+
+    Changes since edition 1:
+    No train has changed.
+    Symbols no longer in use: none
+
+    """
+
+  with_tool(() => {
+    expect run_after(previous, input) == CommandResult { stdout }
+  })
+}
+
+test "a previous page that can't be used is named, and nothing is printed" with scenarios {
+  next_year = "period: 2027-12-12..2028-12-09\ntrain IC 1521: 2027-12-12..2028-12-09\n"
+  other_period = "the page is for another period: "
+    + "expected \"Valid 12 Dec 2027–9 Dec 2028. Ranges include both ends.\""
+
+  cut_short = "it ends here, so it's cut short or isn't a page that this program printed"
+  with_tool(() => {
+    expect run_after(first_edition, next_year) == refusal(1, "old.txt: line 5: {other_period}")
+    expect run_after(second_edition.cut_text("\nChanges").0, new_dates)
+      == refusal(1, "old.txt: line 6: {cut_short}")
+    expect run_after(first_edition.replace("  C  ", "  A  "), new_dates)
+      == refusal(1, "old.txt: line 3: A stands for other dates on line 1")
+    expect run_after([0xe9, '\n'], new_dates) == refusal(1, "old.txt: line 1: the line isn't UTF-8")
+    expect run_command("--previous x trains") == refusal(2, "\"x\": no such file or folder")
+  })
+}

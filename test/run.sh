@@ -32,5 +32,13 @@ expect_text err 'the output is incomplete'
 expect_exit 2 "$PROGRAM" missing
 expect_text err 'no such file or folder'
 
+"$PROGRAM" in > first
+expect_exit 0 sh -c 'cat first | "$PROGRAM" --previous /dev/stdin in'
+expect_text out 'No train has changed.'
+
+mkdir folder
+expect_exit 2 "$PROGRAM" --previous folder in
+expect_text err folder
+
 expect_exit 0 "$PROGRAM" --help
 expect_text out usage
