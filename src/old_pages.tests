@@ -1,5 +1,6 @@
 import ./report
 import ./samples { dates_of, year_2027 }
+import ./timetables { Timetable }
 
 const how_to_read = "Where two parts of a footnote disagree, the later one holds.\n"
 const valid = "Valid 13 Dec 2026–11 Dec 2027. Ranges include both ends.\n"
@@ -190,6 +191,14 @@ test "a printed page reads back, whatever its names" (set: DrawnName, trains: [D
   expect edition.trains.map(train => (names.key(train.name), train.days))
     == timetable.trains.map(train => (names.key(train.name), train.days))
   expect edition.trains.map(train => train.symbol) == page.rows.map(row => row.symbol)
+
+  // The names are in the lines about changes too, as new trains and then as withdrawn ones.
+  var previous = parse(first_edition(""), timetable.period)
+  for next in [timetable, Timetable { ..timetable, trains: [] }] {
+    later = report.page(next, previous)
+    previous = parse(layout.lines(later).join("\n") + "\n", timetable.period)
+    expect previous.number == later.edition.number and previous.retired == later.edition.retired
+  }
 }
 
 test "a later edition has its number and its symbols that are no longer in use" {

@@ -4,11 +4,15 @@
 The reader here shares nothing with the program. It takes even the holidays' dates from the page, and
 those are then compared with the planners' file and with the real public holidays. It never carries
 weekdays past a comma between dates, unless that comma is inside brackets.
+
+Chains of editions are compared with a plain model of which symbols and changes they should have.
 """
 import calendar
+import itertools
 import os
 import random
 import re
+import string
 import subprocess
 from datetime import date, timedelta
 
@@ -154,17 +158,20 @@ def listing(dates, period):
     return "Runs " + ", ".join(groups) if dates else "Does not run"
 
 
-def check(period, given_sets, trains):
-    """Checks the page for these trains and holiday sets, and returns the names of the sets in its key."""
+def print_page(period, given_sets, named_trains, *options):
     entries = [(f"holidays {name}", dates) for name, dates in given_sets.items()]
-    entries += [(f"train {number}", dates) for number, dates in enumerate(trains)]
+    entries += [(f"train {name}", dates) for name, dates in named_trains]
     with open("trains", "w") as file:
         print(f"period: {period[0]}..{period[-1]}", file=file)
         for heading, dates in entries:
             print(f"{heading}:", *sorted(dates), file=file)
 
-    output = subprocess.run([os.environ["PROGRAM"], file.name], stdout=subprocess.PIPE, check=True).stdout
-    page = Page(output.decode(), period)
+    return subprocess.run([os.environ["PROGRAM"], *options, file.name], stdout=subprocess.PIPE, check=True).stdout.decode()
+
+
+def check(period, given_sets, trains):
+    """Checks the page for these trains and holiday sets, and returns the names of the sets in its key."""
+    page = Page(print_page(period, given_sets, enumerate(trains)), period)
     assert [row[0] for row in page.rows] == [str(number) for number in range(len(trains))]
 
     pairs = set()
@@ -201,6 +208,79 @@ def check_railway(period, train_count, own_public_holidays=False):
     return check(period, given_sets, [invent_train(rng, period, sets) for _ in range(train_count)])
 
 
+def check_editions(period, editions):
+    """Prints each edition from the one before. An edition is its holiday sets, and its trains by name."""
+    unused = ("".join(letters) for size in itertools.count(1) for letters in itertools.product(string.ascii_uppercase, repeat=size))
+    given_out, old_symbols, old_trains = [], {}, {}
+    for number, (given_sets, trains) in enumerate(editions, 1):
+        symbols = {}
+        for dates in trains.values():
+            if dates not in symbols and dates not in old_symbols:
+                symbols[dates] = next(unused)
+                given_out.append(symbols[dates])
+            elif dates in old_symbols:
+                symbols[dates] = old_symbols[dates]
+
+        text = plain = print_page(period, given_sets, trains.items())
+        if number > 1:
+            text = print_page(period, given_sets, trains.items(), "--previous", "old")
+            table, key, changes = text.split("\n\n")
+            assert f"{key}\n" == f"Edition {number}. " + plain.split("\n\n")[1], key
+            page = Page(plain, period)
+            rows = [[name, symbols[trains[name]], footnote] for name, _, footnote in page.rows]
+            assert [re.split("  +", line) for line in table.splitlines()] == rows
+
+            heading, *lines, last = changes.splitlines()
+            assert heading == f"Changes since edition {number - 1}:", heading
+            expected = expected_changes(old_trains, old_symbols, trains, symbols) or [["No train has changed."]]
+            assert [read_change(line, page) for line in lines] == expected, changes
+            in_use = set(symbols.values())
+            retired = ", ".join(symbol for symbol in given_out if symbol not in in_use)
+            assert last == f"Symbols no longer in use: {retired or 'none'}", last
+
+        with open("old", "w", encoding="utf-8", newline="\r\n" if number % 3 == 0 else "\n") as file:
+            file.write(text)
+        old_symbols, old_trains = symbols, trains
+
+
+def expected_changes(old_trains, old_symbols, trains, symbols):
+    old_dates = {name.lower(): dates for name, dates in old_trains.items()}
+    changes = []
+    for name, dates in trains.items():
+        was = old_dates.get(name.lower())
+        if was is None:
+            changes.append([f"{name}: new, {symbols[dates]}"])
+        elif was != dates:
+            parts = [(verb, days) for verb, days in [("gains", dates - was), ("loses", was - dates)] if days]
+            changes.append([f"{name}: {old_symbols[was]} is now {symbols[dates]}", *parts])
+    kept = {name.lower() for name in trains}
+    return changes + [[f"{name}: withdrawn, was {old_symbols[dates]}"] for name, dates in old_trains.items() if name.lower() not in kept]
+
+
+def read_change(line, page):
+    start, *parts = line.split("; ")
+    return [start] + [(part[:5], set().union(*page.read_ranges(part[6:]))) for part in parts]
+
+
+def invent_editions(period, train_count, change_counts):
+    """Yields a first edition, and then one for each count. Trains and dates often come back."""
+    rng = random.Random(f"{period[0]} {train_count}")
+    school = {day for day in period if (day - period[0]).days % 70 < 12}
+    pool = [frozenset(invent_train(rng, period, [school, public_holidays(period)])) for _ in range(train_count)]
+    trains = {f"IC {number}": rng.choice(pool) for number in range(train_count)}
+    yield {"school holidays": school}, trains
+    for count in change_counts:
+        school = school ^ {rng.choice(period)}
+        rows = list(trains.items())
+        for _ in range(count):
+            name = f"IC {rng.randrange(train_count + count)}"
+            rows = [row for row in rows if row[0].upper() != name]
+            if rng.random() < 0.8:
+                rows.insert(rng.randint(0, len(rows)), (rng.choice([name, name.lower()]), rng.choice(pool)))
+        trains = dict(rows)
+        yield {"school holidays": school}, trains
+
+
 def between(first, last):
     return days_from(date.fromisoformat(first), date.fromisoformat(last))
 
@@ -235,3 +315,11 @@ assert [str(easter(year)) for year in (2008, 2027, 2038, 2049)] == ["2008-03-23"
 for year in range(2025, 2053):
     period = between(f"{year}-01-01", f"{year}-12-31")
     assert check(period, {}, [public_holidays(period)]) == {"public holidays"}
+
+for first, last, train_count, change_counts in [
+    ("2023-12-10", "2024-12-14", 2000, [20]),
+    ("2026-12-13", "2027-12-11", 25, [0, 1, 3, 10, 30] * 4),
+    ("2027-12-29", "2028-01-04", 8, [0, 1, 3, 10] * 3),
+]:
+    period = between(first, last)
+    check_editions(period, invent_editions(period, train_count, change_counts))
