@@ -3,7 +3,6 @@
 import big
 import unicode
 import ./changes { Change }
-import ./editions { Edition }
 import ./periods { Period }
 import ./report { Page, Row }
 import ./wording
@@ -14,15 +13,49 @@ pub const how_to_read: Str = "Where two parts of a footnote disagree, the later 
 pub const no_changes: Str = "No train has changed."
 pub const retired_label: Str = "Symbols no longer in use: "
 
+pub spec fn shows(lines: [Text], page: Page) -> Bool {
+  key_end = page.rows.size + 3 + page.key.size
+  lines.size >= key_end
+    and shows_footnotes(lines[..key_end], page)
+    and shows_changes(lines[key_end..], page)
+}
+
 // Every row has its line, and so has every entry of the key. Between them are the blank line and
 // two lines on how to read the page.
-pub spec fn shows(lines: [Text], page: Page) -> Bool {
+spec fn shows_footnotes(lines: [Text], page: Page) -> Bool {
   key_start = page.rows.size + 3
   lines.size == key_start + page.key.size
     and (every at, row in page.rows { shows_row(lines[at], row) })
     and every at, entry in page.key {
       lines[key_start + at].bytes == entry.name.bytes + ": ".bytes + entry.dates.bytes
     }
+}
+
+// After a blank line and a heading, every change has its line. The last line has all the symbols
+// that are no longer in use.
+spec fn shows_changes(lines: [Text], page: Page) -> Bool {
+  all_changes = page.changes else return lines.is_empty()
+  retired = page.edition.retired
+  lines.size == 3 + max(all_changes.size, 1)
+    and (every at, change in all_changes { lines[2 + at].bytes == change_words(change) })
+    and (if all_changes.is_empty() { lines[2] == "No train has changed." })
+    and lines[lines.size - 1].bytes
+      == "Symbols no longer in use: ".bytes
+        + if retired.is_empty() { "none".bytes } else { retired.join(", ").bytes }
+}
+
+spec fn change_words(change: Change) -> [u8] {
+  match change {
+    :added(name, symbol) => name.bytes + ": new, ".bytes + symbol.bytes
+    :withdrawn(name, symbol) => name.bytes + ": withdrawn, was ".bytes + symbol.bytes
+    :altered(name, alteration) => name.bytes
+      + ": ".bytes
+      + alteration.old_symbol.bytes
+      + " is now ".bytes
+      + alteration.new_symbol.bytes
+      + (if alteration.gains is some(dates) { "; gains ".bytes + dates.bytes } else { [] })
+      + (if alteration.losses is some(dates) { "; loses ".bytes + dates.bytes } else { [] })
+  }
 }
 
 // The train, its symbol and its whole footnote, with only spaces between them.
@@ -44,6 +77,12 @@ spec fn shows_row(line: Str, row: Row) -> Bool {
 pub fn lines(page: Page) -> List<Text> {
   claim shows(result, page)
 
+  footnote_lines(page) + change_lines(page)
+}
+
+fn footnote_lines(page: Page) -> List<Text> {
+  claim shows_footnotes(result, page)
+
   train_width = page.rows.map(row => unicode.display_width(row.train)).max() else 0
   symbol_width = page.rows.map(row => row.symbol.size).max() else 0
   var out = List<Text>()
@@ -54,8 +93,6 @@ pub fn lines(page: Page) -> List<Text> {
   out.push(label + validity(page.period))
   out.push(how_to_read)
   for entry in page.key { out.push("{entry.name}: {entry.dates}") }
-  if page.changes is some(all_changes) { out += change_lines(all_changes, page.edition) }
-
   out
 }
 
@@ -73,7 +110,11 @@ pub fn validity(period: Period) -> Text {
   "Valid {first}–{last}. Ranges include both ends."
 }
 
-fn change_lines(all_changes: [Change], edition: Edition) -> List<Text> {
+fn change_lines(page: Page) -> List<Text> {
+  claim shows_changes(result, page)
+
+  all_changes = page.changes else return []
+  edition = page.edition
   var out: List<Text> = ["", changes_heading(edition.number)]
   out += all_changes.map(change => change_line(change))
   if all_changes.is_empty() { out.push(no_changes) }
@@ -86,6 +127,8 @@ fn change_lines(all_changes: [Change], edition: Edition) -> List<Text> {
 pub fn changes_heading(number: big.Integer) -> Text { "Changes since edition {number.sub_int(1)}:" }
 
 fn change_line(change: Change) -> Text {
+  claim result.bytes == change_words(change)
+
   match change {
     :added(name, symbol) => "{name}: new, {symbol}"
     :withdrawn(name, symbol) => "{name}: withdrawn, was {symbol}"

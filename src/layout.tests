@@ -1,4 +1,5 @@
 import ./changes { Alteration }
+import ./editions { Edition }
 import ./footnotes { Footnote }
 import ./samples { year_2027 }
 

@@ -29,6 +29,8 @@ fn read_input(file: cli.FileOrDash?) -> List<u8> {
 }
 
 fn read_previous(file: cli.File, period: Period) -> Edition {
+  claim if succeeds { editions.is_consistent(result) }
+
   page = io.reader(file.path()).read_all() catch e { fail Failure.read_failed("{e}") }
   old_pages.parse(page, period) catch mistake {
     fail Failure.bad_input("{file.text()}: line {mistake.line_number}: {mistake.message}")
@@ -53,6 +55,13 @@ fn run(options: Options) {
     any timetables.parse(_) returned timetable {
       any layout.lines(page) returned lines {
         report.is_page_of(page, timetable)
+          and (if options.previous is none {
+            report.comes_after(page, none)
+          } else {
+            any old_pages.parse(_, period) returned previous {
+              period == timetable.period and report.comes_after(page, previous)
+            }
+          })
           and layout.shows(lines, page)
           and io.printed() == with_line_ends(lines)
       }

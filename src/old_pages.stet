@@ -1,7 +1,7 @@
 // Reads a page that the program printed earlier, from nothing but what's on it.
 import big
 import unicode
-import ./editions { Edition, PrintedTrain }
+import ./editions { Edition, PrintedTrain, agree, is_consistent }
 import ./holidays { HolidaySet }
 import ./layout
 import ./names
@@ -11,6 +11,8 @@ import ./symbols
 import ./timetables { Mistake }
 
 pub fn parse(bytes: [u8], period: Period) -> Edition {
+  claim if succeeds { is_consistent(result) }
+
   lines = split_lines(bytes)
   rows_end = end_of_part(lines, 0)
   number = read_validity(lines, rows_end + 1, period)
@@ -227,8 +229,20 @@ fn split_at(row: Str, name_end: Int) -> Cells? {
 
 // The rows are at the top of the page, so a train's position is also its line's.
 fn check_trains(trains: [PrintedTrain]) {
+  claim if succeeds { agree(trains, trains) }
+
   var by_name = Map<Text, Int>(), by_symbol = Map<Text, Int>(), by_days = Map<DaySet, Int>()
   for at, train in trains {
+    invariant every _, first in by_symbol { 0 <= first < at }
+    invariant every _, first in by_days { 0 <= first < at }
+    invariant every i in 0..at {
+      by_symbol.get(trains[i].symbol) is some(first) and trains[first].days == trains[i].days
+    }
+
+    invariant every i in 0..at {
+      by_days.get(trains[i].days) is some(first) and trains[first].symbol == trains[i].symbol
+    }
+
     same_name = by_name.get_or_insert(names.key(train.name), at)
     if same_name != at {
       fail mistake(at, "\"{train.name}\" is also on line {same_name + 1}")
@@ -247,6 +261,8 @@ fn check_trains(trains: [PrintedTrain]) {
 }
 
 fn check_retired(retired: [Text], retired_at: Int, trains: [PrintedTrain]) {
+  claim succeeds == every train in trains { not retired.has(train.symbol) }
+
   unused = Set.of(retired)
   if trains.find_where(train => unused.has(train.symbol)) is some(at) {
     fail mistake(at, "{trains[at].symbol} is no longer in use, according to line {retired_at + 1}")

@@ -1,7 +1,7 @@
 // What the page says: each train with its symbol and footnote, a key, and what has changed.
 import ./changes { Change }
 import ./clauses { Span }
-import ./editions { Edition }
+import ./editions { Edition, agree, follows, has_trains, is_consistent }
 import ./footnotes { Footnote }
 import ./holidays { HolidaySet, have_distinct_names }
 import ./periods { DaySet, Period }
@@ -23,16 +23,25 @@ pub data KeyEntry { name: Text, dates: Text }
 pub spec fn is_page_of(page: Page, timetable: Timetable) -> Bool {
   page.period == timetable.period
     and are_rows_of(page.rows, timetable)
+    and has_trains(page.edition, timetable.trains)
+    and have_symbols_of(page.rows, page.edition)
     and have_one_symbol_per_footnote(page.rows)
     and explains(page.key, page.rows, page.period)
     and (every entry in page.key { mentions(page.rows, entry.name) })
     and has_each_name_once(page.key)
 }
 
+pub spec fn comes_after(page: Page, previous: Edition?) -> Bool {
+  earlier = previous else return page.changes is none
+  follows(page.edition, earlier) and page.edition.number.value() == earlier.number.value() + 1
+}
+
 pub fn page(timetable: Timetable, previous: Edition? = none) -> Page {
   proved require have_distinct_names(timetable.holidays)
+  proved require if previous is some(earlier) { is_consistent(earlier) }
 
   claim is_page_of(result, timetable)
+  claim comes_after(result, previous)
 
   edition = (previous else Edition.blank()).next(timetable.trains)
   all_rows = rows(timetable, edition)
@@ -59,6 +68,11 @@ spec fn are_rows_of(all_rows: [Row], timetable: Timetable) -> Bool {
     }
 }
 
+spec fn have_symbols_of(all_rows: [Row], edition: Edition) -> Bool {
+  all_rows.size == edition.trains.size
+    and every at, row in all_rows { row.symbol == edition.trains[at].symbol }
+}
+
 // A passenger who has learned what a symbol means is never misled by it on another train.
 spec fn have_one_symbol_per_footnote(all_rows: [Row]) -> Bool {
   every a in all_rows {
@@ -69,8 +83,11 @@ spec fn have_one_symbol_per_footnote(all_rows: [Row]) -> Bool {
 }
 
 fn rows(timetable: Timetable, edition: Edition) -> List<Row> {
+  proved require has_trains(edition, timetable.trains), agree(edition.trains, edition.trains)
+
   spec trains = timetable.trains
   claim are_rows_of(result, timetable)
+  claim have_symbols_of(result, edition)
   claim have_one_symbol_per_footnote(result)
 
   var written = Map<DaySet, Footnote>(), out = List<Row>()

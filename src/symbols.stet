@@ -1,16 +1,26 @@
 // Gives out the footnotes' symbols: A to Z, then AA, AB and so on, in order of first use.
-import ./editions { Edition }
+import ./editions { Edition, has_used, is_consistent }
 import ./timetables { Train }
 
 // Returns a symbol for each train. Dates keep the one that they had in the previous edition, and
 // other dates get one that has never been used.
 pub fn assign(trains: [Train], previous: Edition) -> List<Text> {
+  proved require is_consistent(previous)
+
   claim result.size == trains.size
   claim every i in 0..trains.size {
     every j in 0..trains.size {
       (result[i] == result[j]) == (trains[i].days == trains[j].days)
     }
   }
+
+  claim every at, train in trains {
+    every earlier in previous.trains {
+      (result[at] == earlier.symbol) == (train.days == earlier.days)
+    }
+  }
+
+  claim every symbol in result { not previous.retired.has(symbol) }
 
   var given = Map.of(previous.trains, train => (train.days, train.symbol))
   var highest = highest_of(previous.used_symbols()), symbols = List<Text>()
@@ -23,6 +33,9 @@ pub fn assign(trains: [Train], previous: Edition) -> List<Text> {
       }
     }
 
+    invariant every earlier in previous.trains { given.get(earlier.days) == earlier.symbol }
+    invariant every symbol in previous.retired { not is_before(highest, symbol) }
+    invariant every _, symbol in given { not previous.retired.has(symbol) }
     invariant every i in 0..at { given.get(trains[i].days) == symbols[i] }
 
     if not given.has(train.days) {
@@ -38,6 +51,10 @@ pub fn assign(trains: [Train], previous: Edition) -> List<Text> {
 
 // Returns, in order, the symbols that have been used and no longer are.
 pub fn retired(previous: Edition, in_use: [Text]) -> List<Text> {
+  claim every symbol: Text {
+    result.has(symbol) == (has_used(previous, symbol) and not in_use.has(symbol))
+  }
+
   var dropped = Set.of(previous.used_symbols()).difference(Set.of(in_use)).keys()
   dropped.sort_with((a, b) => is_before(a, b))
   dropped
@@ -51,6 +68,8 @@ pub fn is_symbol(text: Str) -> Bool {
 fn is_before(a: Str, b: Str) -> Bool { a.size < b.size or (a.size == b.size and a < b) }
 
 fn highest_of(symbols: [Text]) -> Text {
+  claim every symbol in symbols { not is_before(result, symbol) }
+
   var highest = ""
   for symbol in symbols {
     if is_before(highest, symbol) { highest = symbol }
