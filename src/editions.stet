@@ -1,5 +1,6 @@
 // What one edition of the page passes on to the next.
 import big
+import ./names
 import ./periods { DaySet }
 import ./symbols
 import ./timetables { Train }
@@ -22,6 +23,16 @@ pub spec fn agree(some_trains: [PrintedTrain], others: [PrintedTrain]) -> Bool {
 pub spec fn is_consistent(edition: Edition) -> Bool {
   agree(edition.trains, edition.trains)
     and every train in edition.trains { not edition.retired.has(train.symbol) }
+}
+
+pub spec fn is_same_train(a: PrintedTrain, b: PrintedTrain) -> Bool {
+  names.key(a.name) == names.key(b.name)
+}
+
+pub spec fn has_each_train_once(trains: [PrintedTrain]) -> Bool {
+  every i, a in trains {
+    every j, b in trains { i == j or not is_same_train(a, b) }
+  }
 }
 
 pub spec fn has_used(edition: Edition, symbol: Text) -> Bool {

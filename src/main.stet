@@ -29,8 +29,6 @@ fn read_input(file: cli.FileOrDash?) -> List<u8> {
 }
 
 fn read_previous(file: cli.File, period: Period) -> Edition {
-  claim if succeeds { editions.is_consistent(result) }
-
   page = io.reader(file.path()).read_all() catch e { fail Failure.read_failed("{e}") }
   old_pages.parse(page, period) catch mistake {
     fail Failure.bad_input("{file.text()}: line {mistake.line_number}: {mistake.message}")

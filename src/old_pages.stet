@@ -1,7 +1,7 @@
 // Reads a page that the program printed earlier, from nothing but what's on it.
 import big
 import unicode
-import ./editions { Edition, PrintedTrain, agree, is_consistent }
+import ./editions { Edition, PrintedTrain, agree, has_each_train_once, is_consistent }
 import ./holidays { HolidaySet }
 import ./layout
 import ./names
@@ -11,7 +11,7 @@ import ./symbols
 import ./timetables { Mistake }
 
 pub fn parse(bytes: [u8], period: Period) -> Edition {
-  claim if succeeds { is_consistent(result) }
+  claim if succeeds { is_consistent(result) and has_each_train_once(result.trains) }
 
   lines = split_lines(bytes)
   rows_end = end_of_part(lines, 0)
@@ -229,10 +229,11 @@ fn split_at(row: Str, name_end: Int) -> Cells? {
 
 // The rows are at the top of the page, so a train's position is also its line's.
 fn check_trains(trains: [PrintedTrain]) {
-  claim if succeeds { agree(trains, trains) }
+  claim if succeeds { agree(trains, trains) and has_each_train_once(trains) }
 
   var by_name = Map<Text, Int>(), by_symbol = Map<Text, Int>(), by_days = Map<DaySet, Int>()
   for at, train in trains {
+    invariant every i in 0..at { by_name.get(names.key(trains[i].name)) == i }
     invariant every _, first in by_symbol { 0 <= first < at }
     invariant every _, first in by_days { 0 <= first < at }
     invariant every i in 0..at {

@@ -1,7 +1,7 @@
 // What the page says: each train with its symbol and footnote, a key, and what has changed.
 import ./changes { Change }
 import ./clauses { Span }
-import ./editions { Edition, agree, follows, has_trains, is_consistent }
+import ./editions { Edition, agree, follows, has_each_train_once, has_trains, is_consistent }
 import ./footnotes { Footnote }
 import ./holidays { HolidaySet, have_distinct_names }
 import ./periods { DaySet, Period }
@@ -33,12 +33,17 @@ pub spec fn is_page_of(page: Page, timetable: Timetable) -> Bool {
 
 pub spec fn comes_after(page: Page, previous: Edition?) -> Bool {
   earlier = previous else return page.changes is none
-  follows(page.edition, earlier) and page.edition.number.value() == earlier.number.value() + 1
+  follows(page.edition, earlier)
+    and page.edition.number.value() == earlier.number.value() + 1
+    and page.changes is some(listed)
+    and changes.are_changes(listed, earlier.trains, page.edition.trains, page.period)
 }
 
 pub fn page(timetable: Timetable, previous: Edition? = none) -> Page {
   proved require have_distinct_names(timetable.holidays)
-  proved require if previous is some(earlier) { is_consistent(earlier) }
+  proved require if previous is some(earlier) {
+    is_consistent(earlier) and has_each_train_once(earlier.trains)
+  }
 
   claim is_page_of(result, timetable)
   claim comes_after(result, previous)
