@@ -21,7 +21,7 @@ pub fn parse(bytes: [u8], period: Period) -> Edition {
   sets = read_key(lines, rows_end + 3, key_end, period)
   retired = read_changes(lines, key_end, number, period)
 
-  trains = read_rows(lines[..rows_end], sets, period)
+  trains = read_rows(split_rows(lines[..rows_end], number, sets, period), sets, period)
   check_trains(trains)
   check_retired(retired, lines.size - 1, trains)
   Edition { number, trains, retired }
@@ -162,9 +162,9 @@ fn read_retired(line: Str) -> List<Text>? {
 
 type Cells { name: Str, symbol: Str, symbol_column: Int, footnote: Str }
 
-fn read_rows(rows: [Str], sets: [HolidaySet], period: Period) -> List<PrintedTrain> {
+fn read_rows(rows: [Cells], sets: [HolidaySet], period: Period) -> List<PrintedTrain> {
   var trains = List<PrintedTrain>()
-  for at, cells in split_rows(rows, sets, period) {
+  for at, cells in rows {
     days = reading.read(cells.footnote, period, sets)
       else fail mistake(at, "the footnote can't be read with the page's key")
 
@@ -176,7 +176,7 @@ fn read_rows(rows: [Str], sets: [HolidaySet], period: Period) -> List<PrintedTra
 
 // A train's or a holiday set's name may look like the rest of a row, as "x  A  Runs daily" does.
 // The rows are then split where their symbols line up.
-fn split_rows(rows: [Str], sets: [HolidaySet], period: Period) -> List<Cells> {
+fn split_rows(rows: [Str], number: big.Integer, sets: [HolidaySet], period: Period) -> List<Cells> {
   choices = rows.map(row => splits(row))
   if choices.find_where(ways => ways.is_empty()) is some(at) {
     fail mistake(at, "expected a train, its symbol and its footnote")
@@ -184,7 +184,13 @@ fn split_rows(rows: [Str], sets: [HolidaySet], period: Period) -> List<Cells> {
 
   unclear = choices.find_where(ways => ways.size > 1) else return choices.map(ways => ways[0])
   var tables = choices[unclear].filter_map(cells => split_at_column(choices, cells.symbol_column))
-  if tables.size > 1 { tables.retain(cells => fits_key(cells, sets, period)) }
+  if tables.size > 1 {
+    // A first edition begins with A.
+    tables.retain(
+      cells => fits_key(cells, sets, period) and (number.to_int() != 1 or cells[0].symbol == "A")
+    )
+  }
+
   [only] = tables else fail mistake(unclear, "it isn't clear where the train's name ends")
   only
 }

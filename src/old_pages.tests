@@ -135,6 +135,11 @@ test "a name that looks like the rest of a row ends where the columns and the ke
   expect outcome(first_edition(rows)) == "line 2: the footnote can't be read with the page's key"
 }
 
+test "a page isn't taken for another when the key to such a name is cut off" {
+  expect outcome(first_edition("1  A  Runs on x  B  Runs 1 Jan\n"))
+    == "line 1: it isn't clear where the train's name ends"
+}
+
 // These trains may be "1" and "2", or "1  A  Runs on x" and "2  B  Runs on y".
 test "a page that can be read in two ways is refused" {
   rows = """
