@@ -78,6 +78,8 @@ spec fn is_true(
 spec fn leads(how: Alteration, was: PrintedTrain, now: PrintedTrain, period: Period) -> Bool {
   how.old_symbol == was.symbol
     and how.new_symbol == now.symbol
+    and has_dates(how.gains, period)
+    and has_dates(how.losses, period)
     and was.days.size == period.days.size
     and now.days.size == period.days.size
     and every at in 0..period.days.size {
@@ -85,6 +87,12 @@ spec fn leads(how: Alteration, was: PrintedTrain, now: PrintedTrain, period: Per
           == ((was.days[at] or says(how.gains, at, period)) and not says(how.losses, at, period))
         and not says(if was.days[at] { how.gains } else { how.losses }, at, period)
     }
+}
+
+// If there are words at all, they read back as at least one date.
+spec fn has_dates(words: Text?, period: Period) -> Bool {
+  dates = words else return true
+  reading.read_dates(dates, period) is some(days) and days.has(true)
 }
 
 spec fn says(words: Text?, at: Int, period: Period) -> Bool {
@@ -150,6 +158,7 @@ fn dates_only_in(days: [Bool], other: [Bool], period: Period) -> Text? {
   require days.size == period.size(), other.size == period.size()
 
   claim every at in 0..days.size { says(result, at, period) == (days[at] and not other[at]) }
+  claim has_dates(result, period)
 
   difference = List.filled_by(period.size(), at => days[at] and not other[at])
   if not difference.has(true) { return none }
