@@ -1,7 +1,7 @@
 # Notes
 
 ## Open questions
-- A name may have text that looks like the rest of a row, such as "x  A  Runs daily". The columns and the key then show where it ends. But if a holiday set and every train are made to fit each other in that way, two different files can print the same page, so rules 7 and 9 can't both hold. Such a page is refused as OLD, rather than guessed at. And a first edition whose every footnote has such a set in the same column can, when its key is cut off, be another file's whole page. Should such names be refused in the planners' file? They aren't, since nothing may change without `--previous`.
+- A name may have text that looks like the rest of a row, such as "x  A  Runs daily". The columns and the key then show where it ends. But if a holiday set and every train are made to fit each other in that way, two different files can print the same page, so rules 7 and 9 can't both hold. A page that can be read in both ways is refused as OLD, rather than guessed at. And a first edition whose every footnote has such a set in the same column can, when its key is cut off, be another file's whole page. Should such names be refused in the planners' file? They aren't, since nothing may change without `--previous`.
 
 ## Rules that must always hold
 1. A footnote, read back with the page's key, gives exactly the dates on which its train runs, even to a reader who never carries weekdays past a comma between dates, unless that comma is inside brackets.

@@ -47,6 +47,45 @@ Some mistakes can't be caught:
 - The planners answer for a holiday set's name being a fair one. A set of days in July that's called
   "Christmas" is printed under that name.
 
+## Later editions
+
+Given a page that it printed earlier, it prints the next edition:
+
+    tmp/main examples/2027.txt > first.txt
+    tmp/main --previous first.txt examples/2027-revised.txt
+
+That prints:
+
+    Extra 28003  F  Runs 3, 10 Jul
+    IC 1521      A  Runs daily
+    Extra 28001  G  Runs 27 Apr, 12–13 Jun
+
+    Edition 2. Valid 13 Dec 2026–11 Dec 2027. Ranges include both ends.
+    Where two parts of a footnote disagree, the later one holds.
+
+    Changes since edition 1:
+    Extra 28003: new, F
+    Extra 28001: E is now G; gains 12–13 Jun; loses 5 May
+    IC 1523: withdrawn, was B
+    SPR 5412: withdrawn, was C
+    SPR 7630: withdrawn, was D
+    IC 1525: withdrawn, was B
+    Symbols no longer in use: B, C, D, E
+
+A symbol stands for the dates that its footnote gives with the old page's own key, and every train with
+just those dates gets it again. Other dates get new symbols, after the highest so far. A symbol that no
+train has any more is never used again. Trains are matched by name, and one whose dates are the same
+isn't listed, even if its wording has changed.
+
+The old page is refused, with exit code 1, if it's for another period, is cut short, isn't such a page,
+has a footnote that its key doesn't explain, or disagrees with itself about a train or a symbol. Its lines
+may end in CR LF.
+
+There are two limits:
+- A hand-edited page that still passes is taken at its word.
+- Two editions made from the same page know nothing of each other, so they may give one symbol to
+  different dates. Always go on from the latest.
+
 ## How a wording is chosen
 
 It tries weekly patterns, seasons and holiday sets, and adds to each the exceptions that make it exact.
@@ -76,16 +115,30 @@ under it. Apart from the first rule here, splitting the file's text into entries
   list of its dates. That list is defined apart from the code, in src/plain_lists.stet.
 - Each holiday set that's chosen for a footnote is in the key once, and no other set is.
 - A run that succeeds prints each row's name, symbol and whole footnote, three more lines, and each of
-  the key's holiday sets, and nothing else. What the three lines say is only tested.
+  the key's holiday sets. A later edition adds a blank line, a heading, each change or "No train has
+  changed.", and the symbols no longer in use. Nothing else is printed. What the three lines, the blank
+  line and the heading say is only tested.
 - A file that's refused prints no page. Apart from `--help`, the exit code is 0 only if the page was printed.
+
+**Proved of later editions,** from the trains, symbols and dates that were read from the old page. Reading
+them is only tested, so it's also only tested that a printed page passes on just what its edition had.
+- An old page that's accepted has each train once, one symbol for each set of dates and one set of dates
+  for each symbol, and no symbol that's both in a row and no longer in use.
+- Dates that are in two editions in a row keep their symbol. Through any chain of editions, a symbol never
+  stands for two different sets of dates.
+- The symbols no longer in use are just those that were dropped, now or earlier, and no train has one.
+- Every new, changed or withdrawn train is listed with its symbols, and no other train is. Which names
+  count as the same is only tested.
+- A train's old dates, with its gains and without its losses, are exactly its new dates. That rests on the
+  check below, which reads their words back.
 
 The proofs don't say that a good file is accepted, or that the checks below always pass. Those are tested.
 
 **Checked on every run,** which stops with nothing printed if a check fails:
 - Each footnote's words are read back, and give exactly its train's dates. So are the dates of each
-  holiday set in the key. The reader refuses weekdays before more than one date or range, unless those
-  are in brackets. It's proved that nothing can skip these checks. The reader itself is only tested, and
-  it shares the names of weekdays and months with the writer.
+  holiday set in the key, and each train's gains and losses. The reader refuses weekdays before more than
+  one date or range, unless those are in brackets. It's proved that nothing can skip these checks. The
+  reader itself is only tested, and it shares the names of weekdays and months with the writer.
 - Python's weekdays and month lengths agree with Stet's own.
 
 **Only tested:**
@@ -101,6 +154,11 @@ The proofs don't say that a good file is accepted, or that the checks below alwa
   trains back with a separate reader, in periods from one day to 53 weeks. That reader carries weekdays
   past a comma between dates only inside brackets. It checks the dates, symbols and scores, and that no
   brackets are needless, and compares the key with the file's holiday sets and the real public holidays.
+- That a printed page is accepted as the old page, and that one that's cut short isn't. Pages with drawn
+  names are read back, and two samples are cut at every byte. NOTES.md has an exception, for names that
+  are made to look like rows.
+- Which new symbols are given, and the order of the changes and of the symbols no longer in use.
+  test/passenger.py compares chains of up to 21 editions, and one of 2,000 trains, with a plain model.
 - How good the wordings are. Of 300 trains that are made from a likely recipe, 293 score no worse than
   the recipe's own words, and together they score about a tenth of their plain lists. In the timetable
   year 2027, every weekly pattern is said as just that.
