@@ -1,7 +1,7 @@
 # Notes
 
 ## Open questions
-- A name may have text that looks like the rest of a row, such as "x  A  Runs daily". The columns and the key then show where it ends. But if a holiday set and every train are made to fit each other in that way, two different files can print the same page, so rules 7 and 9 can't both hold. A page that can be read in both ways is refused as OLD, rather than guessed at. And a first edition whose every footnote has such a set in the same column can, when its key is cut off, be another file's whole page. Should such names be refused in the planners' file? They aren't, since nothing may change without `--previous`.
+- May the last line repeat one symbol that an earlier edition dropped? It was asked to list just those that this edition drops. But new symbols go on after the highest on OLD, so a page that left off the highest symbol so far would let the next edition give it to other dates, against rule 7. So while no row has that symbol, it stays at the end of the last line, even in place of "none". It goes once a new symbol has been given. To have it off that line, the page would need another place for it, such as a line of its own.
 
 ## Rules that must always hold
 1. A footnote, read back with the page's key, gives exactly the dates on which its train runs, even to a reader who never carries weekdays past a comma between dates, unless that comma is inside brackets.
@@ -13,6 +13,7 @@
 7. Through any chain of editions, a symbol never stands for two different sets of dates, and dates that are in two editions in a row keep their symbol.
 8. A train's old dates, with its gains and without its losses, are exactly its new dates, and no new, changed or withdrawn train goes unlisted.
 9. Every page that the program prints is accepted as OLD for the same period.
+10. Every symbol that an edition drops is on its last line, and no symbol on that line is in one of its rows.
 
 ## Other rules that a user would notice
 - The page is in English.
@@ -22,7 +23,7 @@
 - A train's date outside the period is a mistake. A holiday outside the period is left out.
 - A repeated date counts once.
 - Two trains, or two holiday sets, can't have the same name, whatever its case, the kind or number of spaces between its words, or its invisible characters.
-- A name can't have control characters, and a holiday set's can't have a semicolon. Otherwise it's printed as given.
+- A name can't have control characters, and a holiday set's can't have a semicolon, or two spaces in a row inside it. Only ordinary spaces count, as only they separate the page's columns. Otherwise a name is printed as given.
 - A name may have a colon only in a time, such as "08:15", and no date after that. So a second heading, or a remark with a colon, after a heading's colon is a mistake.
 - If dates are below several comments with a colon, the message gives the line of the nearest. A line of only commas isn't a line of dates.
 - Lines end in LF or CR LF. Any other line break inside a line is a mistake, even in a comment.
@@ -32,6 +33,8 @@
 - A month carries its year only if the period has that month twice.
 - Seasons come first in a footnote, then holiday sets, then the remaining exceptions.
 - The plain list of dates names each month once ("Runs 1, 8 May, 2 Jun"), has no exceptions, and wins a tie.
+- An edition drops the symbols that a row of OLD has, and none of its own rows has. The last line lists each once, in symbol order, or says "none". Of those that earlier editions dropped, it has only the highest symbol so far (see the open question).
 - Only one mistake in OLD is reported, and a mistake in the planners' file comes first. OLD may begin with a byte order mark.
-- OLD's columns needn't line up, unless a name looks like the rest of a row. Its key may have a set that no footnote mentions, but none twice. Its symbols that are no longer in use may be in any order.
+- OLD's columns needn't line up, unless a name looks like the rest of a row. Its key may have a set that no footnote mentions, but none twice. Its symbols that are no longer in use may be in any order, and may include all that earlier editions dropped.
+- OLD's key may have a name with two spaces in a row, as pages once could. If that lets its rows be read in two ways, it's refused.
 - OLD's lines about changed trains have to be well formed, but they aren't compared with its rows.
