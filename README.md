@@ -36,6 +36,8 @@ says why, with 2 for a wrong option or a file that can't be read, and with 3 if 
 The period comes first, and lasts up to 53 weeks. Dates and ranges are separated by spaces or commas,
 in any order, and may go on over the following lines. Each `holidays` line names a set of days that
 footnotes may mention. The Dutch `public holidays` are built in, unless you give a set of that name.
+A holiday set's name can't have two spaces in a row inside it, since those separate the page's columns.
+A train's name can.
 
 A comment needs a line of its own. One that has a colon anywhere in it may be a heading, so the file is
 refused if there are dates on the lines below it, up to the next heading. To take a train out, comment
@@ -155,8 +157,7 @@ The proofs don't say that a good file is accepted, or that the checks below alwa
   past a comma between dates only inside brackets. It checks the dates, symbols and scores, and that no
   brackets are needless, and compares the key with the file's holiday sets and the real public holidays.
 - That a printed page is accepted as the old page, and that one that's cut short isn't. Pages with drawn
-  names are read back, and two samples are cut at every byte. NOTES.md has an exception, for names that
-  are made to look like rows.
+  names are read back, and two samples are cut at every byte.
 - Which new symbols are given, and the order of the changes and of the symbols no longer in use.
   test/passenger.py compares chains of up to 21 editions, and one of 2,000 trains, with a plain model.
 - How good the wordings are. Of 300 trains that are made from a likely recipe, 293 score no worse than

@@ -329,6 +329,37 @@ test "another order, case or line end isn't a change" with scenarios {
   })
 }
 
+test "two spaces in a row are a mistake in a holiday set's name, but not in a train's"
+    with scenarios {
+  in_set = """
+    period: 2026-12-13..2027-12-11
+    train 1: 2027-01-01
+    holidays school  holidays: 2027-02-20..2027-02-28
+    """
+
+  in_train = """
+    period: 2026-12-13..2027-12-11
+    holidays school holidays: 2027-02-20..2027-02-28
+    train IC  1521: 2026-12-13..2027-12-11
+    """
+
+  stdout = """
+    IC  1521  A  Runs daily
+
+    Valid 13 Dec 2026–11 Dec 2027. Ranges include both ends.
+    Where two parts of a footnote disagree, the later one holds.
+
+    """
+
+  refused =
+    refusal(1, "line 3: the name has two spaces in a row, which would look like a new column")
+  with_tool(() => {
+    expect run_command("", input: in_set) == refused
+    expect run_after(first_edition, in_set) == refused
+    expect run_command("", input: in_train) == CommandResult { stdout }
+  })
+}
+
 test "a previous page that can't be used is named, and nothing is printed" with scenarios {
   next_year = "period: 2027-12-12..2028-12-09\ntrain IC 1521: 2027-12-12..2028-12-09\n"
   other_period = "the page is for another period: "

@@ -174,8 +174,9 @@ fn read_rows(rows: [Cells], sets: [HolidaySet], period: Period) -> List<PrintedT
   trains
 }
 
-// A train's or a holiday set's name may look like the rest of a row, as "x  A  Runs daily" does.
-// The rows are then split where their symbols line up.
+// A train's name may look like the rest of a row, as "x  A  Runs daily" does, and so may a holiday
+// set's on a page from before such sets were refused. The rows are then split where their symbols
+// line up.
 fn split_rows(rows: [Str], number: big.Integer, sets: [HolidaySet], period: Period) -> List<Cells> {
   choices = rows.map(row => splits(row))
   if choices.find_where(ways => ways.is_empty()) is some(at) {

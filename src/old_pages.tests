@@ -171,6 +171,8 @@ const name_pieces: List<Text> = [
   "#",
 ]
 
+const stand_in = "␣␣"  // For two spaces in a row.
+
 data DrawnName { pieces: [u8?; 3], rest: Text? }
 
 fn DrawnName.text(self) -> Text {
@@ -185,12 +187,21 @@ test "a printed page reads back, whatever its names" (set: DrawnName, trains: [D
     "",
   ]
 
-  var file = "period: 2026-12-13..2027-12-11\nholidays x{set.text()}: {dates[0]}\n"
+  set_name = set.text().replace("  ", stand_in)
+  var file = "period: 2026-12-13..2027-12-11\nholidays x{set_name}: {dates[0]}\n"
   for at, train in trains {
     if train is some(name) { file.add("train {name.text()}{at}: {dates[at]}\n") }
   }
 
-  timetable = timetables.parse(file) catch _ { return }  // No page is printed for such names.
+  var timetable = timetables.parse(file) catch _ { return }  // No page is printed for such names.
+
+  // The planners' file can't have two spaces in a set's name any more, but an older page can.
+  if each(false, true) {
+    for edit named in timetable.holidays {
+      named.name = "{unicode.trim(named.name.replace(stand_in, "  "))}"
+    }
+  }
+
   page = report.page(timetable)
   edition = parse(layout.lines(page).join("\n") + "\n", timetable.period)
   expect edition.trains.map(train => (names.key(train.name), train.days))

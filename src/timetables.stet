@@ -81,6 +81,11 @@ pub fn parse(text: Str) -> Timetable {
     every set in result.holidays { is_printable(set.name) }
   }
 
+  // No footnote has a gap like those between the columns, so a row can be read in only one way.
+  claim if succeeds {
+    every set in result.holidays { not set.name.contains("  ") }
+  }
+
   entries = parse_entries(text)
   period = parse_period(entries)
   var trains = List<Train>(), train_names = Set<Text>()
@@ -248,6 +253,10 @@ fn holiday_set(entry: Entry, edit taken: Set<Text>, period: Period) -> HolidaySe
   name = new_name(entry, edit taken)
   if name.has(';') {
     fail entry.mistake("the name has a \";\", which would split a footnote")
+  }
+
+  if name.contains("  ") {
+    fail entry.mistake("the name has two spaces in a row, which would look like a new column")
   }
 
   days = period.days.map(day => entry.ranges.any(range => range.first <= day.date <= range.last))

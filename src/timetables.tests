@@ -62,14 +62,37 @@ fn Lookalike.text(self) -> Text {
 }
 
 test "names that look the same are the same name" (a: Lookalike, b: Lookalike) {
-  expect parse("{period_line}holidays {a.text()}:").holidays.size == 1
-
   keyword = each("train", "holidays")
+  if keyword == "holidays"
+      and [a, b].first_where(name => name.text().contains("  ")) is some(name) {
+    expect parse("{period_line}holidays {name.text()}:") fails Mistake(found)
+      and found == Mistake { line_number: 2, message: two_spaces }
+    return
+  }
+
+  if keyword == "holidays" {
+    expect parse("{period_line}holidays {a.text()}:").holidays.size == 1
+  }
+
   expect parse("{period_line}{keyword} {a.text()}:\n{keyword} {b.text()}:") fails Mistake(found)
     and found == Mistake { line_number: 3, message: "\"{b.text()}\" is listed twice" }
 
   expect parse("{period_line}{keyword} {a.text()}:\n{keyword} {b.text()} 2:").trains.size
     == if keyword == "train" { 2 } else { 0 }
+}
+
+const two_spaces = "the name has two spaces in a row, which would look like a new column"
+
+test "a holiday set's name can't have two spaces in a row inside it, but a train's can" {
+  name = each("school  holidays", "a b   c", "x  A  Runs daily", "public  holidays")
+  expect parse("{period_line}train 1:\nholidays {name}:\n  2027-01-01") fails Mistake(found)
+    and found == Mistake { line_number: 3, message: two_spaces }
+  expect trains_in("{period_line}train {name}:") == ["{name}="]
+}
+
+test "spaces around a holiday set's name, or of another kind, are no mistake" {
+  name = each("a b c", "a \u{a0}b", "a \u{200b} b")
+  expect parse("{period_line}holidays   {name}  :  2027-01-01").holidays.last()?.name == name
 }
 
 test "a name that can't be seen is no name" (unseen: List<Unseen>) {
