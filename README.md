@@ -79,6 +79,12 @@ just those dates gets it again. Other dates get new symbols, after the highest s
 train has any more is never used again. Trains are matched by name, and one whose dates are the same
 isn't listed, even if its wording has changed.
 
+The last line lists the symbols that this edition drops, which a row of the old page has and no row of the
+new one has, or says "none". Those that earlier editions dropped are left off, with one exception. While no
+row has the highest symbol so far, it stays at the end of that line, since the next edition would otherwise
+give it to other dates. Don't take it off by hand. Pages that list every symbol ever dropped still serve as
+the old page.
+
 The old page is refused, with exit code 1, if it's for another period, is cut short, isn't such a page,
 has a footnote that its key doesn't explain, or disagrees with itself about a train or a symbol. Its lines
 may end in CR LF.

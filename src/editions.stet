@@ -8,7 +8,7 @@ import ./timetables { Train }
 pub data Edition {
   number: big.Integer,  // It has no limit, so any edition can have a next one.
   trains: List<PrintedTrain>,
-  retired: List<Text> = [],  // The symbols that are no longer in use.
+  retired: List<Text> = [],  // The symbols on its last line, which are no longer in use.
 }
 
 pub data PrintedTrain { name: Text, symbol: Text, days: DaySet }
@@ -35,17 +35,47 @@ pub spec fn has_each_train_once(trains: [PrintedTrain]) -> Bool {
   }
 }
 
-pub spec fn has_used(edition: Edition, symbol: Text) -> Bool {
-  edition.retired.has(symbol) or any train in edition.trains { train.symbol == symbol }
+pub spec fn has_in_row(edition: Edition, symbol: Text) -> Bool {
+  any train in edition.trains { train.symbol == symbol }
 }
 
-// Dates keep their symbol, and just the symbols that have been dropped are no longer in use.
+spec fn shows(edition: Edition, symbol: Text) -> Bool {
+  has_in_row(edition, symbol) or edition.retired.has(symbol)
+}
+
+// The page shows this symbol or a later one, so it may have been given out.
+pub spec fn has_reached(edition: Edition, symbol: Text) -> Bool {
+  (any train in edition.trains { not symbols.is_before(train.symbol, symbol) })
+    or any other in edition.retired { not symbols.is_before(other, symbol) }
+}
+
+// The earlier page shows this symbol, and neither that page nor the new rows have a later one.
+pub spec fn is_highest(symbol: Text, earlier: Edition, in_use: [Text]) -> Bool {
+  shows(earlier, symbol)
+    and (every train in earlier.trains { not symbols.is_before(symbol, train.symbol) })
+    and (every other in earlier.retired { not symbols.is_before(symbol, other) })
+    and every other in in_use { not symbols.is_before(symbol, other) }
+}
+
+// Dates keep their symbol, new symbols come after all that were given out, and the later page still
+// shows how far those went.
 pub spec fn follows(later: Edition, earlier: Edition) -> Bool {
   is_consistent(later)
     and agree(earlier.trains, later.trains)
-    and (every train in earlier.trains { has_used(later, train.symbol) })
-    and (every symbol in earlier.retired { later.retired.has(symbol) })
-    and every symbol in later.retired { has_used(earlier, symbol) }
+    and (every train in later.trains {
+      has_in_row(earlier, train.symbol) or not has_reached(earlier, train.symbol)
+    })
+    and (every train in earlier.trains { has_reached(later, train.symbol) })
+    and (every symbol in earlier.retired { has_reached(later, symbol) })
+    and lists_dropped(later, earlier)
+}
+
+// The last line has every symbol that's dropped now. Any other on it is the highest so far.
+spec fn lists_dropped(later: Edition, earlier: Edition) -> Bool {
+  (every train in earlier.trains { shows(later, train.symbol) }) and every symbol in later.retired {
+    has_in_row(earlier, symbol)
+      or is_highest(symbol, earlier, later.trains.map(train => train.symbol))
+  }
 }
 
 pub spec fn has_trains(edition: Edition, trains: [Train]) -> Bool {
@@ -60,7 +90,7 @@ pub proof fn symbols_keep_their_meaning(chain: [Edition], train: PrintedTrain) {
   require every at in 1..chain.size { follows(chain[at], chain[at - 1]) }
 
   spec latest = chain[chain.size - 1]
-  claim has_used(latest, train.symbol)
+  claim has_reached(latest, train.symbol)
   claim every other in latest.trains {
     if other.symbol == train.symbol { other.days == train.days }
   }
@@ -71,9 +101,9 @@ pub proof fn symbols_keep_their_meaning(chain: [Edition], train: PrintedTrain) {
 // What comes before the first edition.
 pub fn Edition.blank() -> Edition { Edition { number: big.Integer.from_int(0), trains: [] } }
 
-// Every symbol that this edition or an earlier one has used.
-pub fn Edition.used_symbols(self) -> List<Text> {
-  claim every symbol: Text { result.has(symbol) == has_used(self, symbol) }
+// The symbols in its rows and on its last line. The highest so far is always among them.
+pub fn Edition.shown_symbols(self) -> List<Text> {
+  claim every symbol: Text { result.has(symbol) == shows(self, symbol) }
 
   @trains.map(train => train.symbol) + @retired
 }

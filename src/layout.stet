@@ -31,8 +31,8 @@ spec fn shows_footnotes(lines: [Text], page: Page) -> Bool {
     }
 }
 
-// After a blank line and a heading, every change has its line. The last line has all the symbols
-// that are no longer in use.
+// After a blank line and a heading, every change has its line. The last line has the edition's
+// list of symbols that are no longer in use.
 spec fn shows_changes(lines: [Text], page: Page) -> Bool {
   all_changes = page.changes else return lines.is_empty()
   retired = page.edition.retired

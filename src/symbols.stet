@@ -1,5 +1,5 @@
 // Gives out the footnotes' symbols: A to Z, then AA, AB and so on, in order of first use.
-import ./editions { Edition, has_used, is_consistent }
+import ./editions { Edition, has_in_row, has_reached, is_consistent, is_highest }
 import ./timetables { Train }
 
 // Returns a symbol for each train. Dates keep the one that they had in the previous edition, and
@@ -20,10 +20,12 @@ pub fn assign(trains: [Train], previous: Edition) -> List<Text> {
     }
   }
 
-  claim every symbol in result { not previous.retired.has(symbol) }
+  claim every symbol in result {
+    has_in_row(previous, symbol) or not has_reached(previous, symbol)
+  }
 
   var given = Map.of(previous.trains, train => (train.days, train.symbol))
-  var highest = highest_of(previous.used_symbols()), symbols = List<Text>()
+  var highest = highest_of(previous.shown_symbols()), symbols = List<Text>()
   for at, train in trains {
     invariant symbols.size == at
     invariant every _, symbol in given { not is_before(highest, symbol) }
@@ -35,7 +37,10 @@ pub fn assign(trains: [Train], previous: Edition) -> List<Text> {
 
     invariant every earlier in previous.trains { given.get(earlier.days) == earlier.symbol }
     invariant every symbol in previous.retired { not is_before(highest, symbol) }
-    invariant every _, symbol in given { not previous.retired.has(symbol) }
+    invariant every _, symbol in given {
+      has_in_row(previous, symbol) or not has_reached(previous, symbol)
+    }
+
     invariant every i in 0..at { given.get(trains[i].days) == symbols[i] }
 
     if not given.has(train.days) {
@@ -49,13 +54,20 @@ pub fn assign(trains: [Train], previous: Edition) -> List<Text> {
   symbols
 }
 
-// Returns, in order, the symbols that have been used and no longer are.
+// Returns, in order, the symbols for the last line: those that are dropped now, and the highest so
+// far if no row has it. The next edition has nothing else to tell it where new symbols begin.
 pub fn retired(previous: Edition, in_use: [Text]) -> List<Text> {
   claim every symbol: Text {
-    result.has(symbol) == (has_used(previous, symbol) and not in_use.has(symbol))
+    result.has(symbol)
+      == (not in_use.has(symbol)
+        and (has_in_row(previous, symbol) or is_highest(symbol, previous, in_use)))
   }
 
-  var dropped = Set.of(previous.used_symbols()).difference(Set.of(in_use)).keys()
+  var earlier = Set.of(previous.trains.map(train => train.symbol))
+  highest = highest_of(previous.shown_symbols() + in_use)
+  if previous.retired.has(highest) { earlier.add(highest) }
+
+  var dropped = earlier.difference(Set.of(in_use)).keys()
   dropped.sort_with((a, b) => is_before(a, b))
   dropped
 }
@@ -65,10 +77,11 @@ pub fn is_symbol(text: Str) -> Bool {
 }
 
 // Z comes before AA.
-fn is_before(a: Str, b: Str) -> Bool { a.size < b.size or (a.size == b.size and a < b) }
+pub fn is_before(a: Str, b: Str) -> Bool { a.size < b.size or (a.size == b.size and a < b) }
 
 fn highest_of(symbols: [Text]) -> Text {
   claim every symbol in symbols { not is_before(result, symbol) }
+  claim symbols.is_empty() or symbols.has(result)
 
   var highest = ""
   for symbol in symbols {

@@ -38,7 +38,7 @@ fn edition(rows: Str, no_longer_used: Str = "") -> Edition {
   }
 }
 
-// The symbols of trains with these dates, and then those that are no longer in use.
+// The symbols of trains with these dates, and then those on the last line.
 fn next(previous: Edition, digits: Str) -> Text {
   in_use = assign(digits.bytes.map(digit => Train { name: "", days: day_set(digit) }), previous)
   "{in_use.join(" ")} / {retired(previous, in_use).join(" ")}"
@@ -47,11 +47,20 @@ fn next(previous: Edition, digits: Str) -> Text {
 test "dates keep their symbol, and other dates go on after the highest" {
   expect next(edition("1A 2B 3C"), "4314") == "D C A D / B"
   expect next(edition("1AA 2Z"), "32") == "AB Z / AA"
-  expect next(edition("1A", "Z C"), "21") == "AA A / C Z"
+  expect next(edition("1A", "Z C"), "21") == "AA A / "
   expect next(edition("1{"Z".repeat(20)}"), "12") == "{"Z".repeat(20)} {"A".repeat(21)} / "
 }
 
 test "a symbol that's dropped is listed once, in order, and never used again" {
-  expect next(edition("1AA 1AA 2B", "Z A A"), "") == " / A B Z AA"
-  expect next(edition("", "A"), "1") == "B / A"
+  expect next(edition("1AA 1AA 2B 3Z", "C A A"), "") == " / B Z AA"
+  expect next(edition("", "A"), "1") == "B / "
+}
+
+test "of the symbols that were dropped earlier, just the highest so far stays listed" {
+  expect next(edition("1A 2C", "B"), "12") == "A C / "
+  expect next(edition("1A 2C", "B"), "1") == "A / C"
+  expect next(edition("1A", "B C"), "1") == "A / C"
+  expect next(edition("1A 2B", "AA Z AA"), "1") == "A / B AA"
+  expect next(edition("", "A B"), "") == " / B"
+  expect next(edition("1A 2B", "C"), "13") == "A D / B"
 }

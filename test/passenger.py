@@ -235,7 +235,9 @@ def check_editions(period, editions):
             expected = expected_changes(old_trains, old_symbols, trains, symbols) or [["No train has changed."]]
             assert [read_change(line, page) for line in lines] == expected, changes
             in_use = set(symbols.values())
-            retired = ", ".join(symbol for symbol in given_out if symbol not in in_use)
+            # The highest symbol so far stays on the page, so that it's never given out again.
+            listed = {*old_symbols.values(), *given_out[-1:]} - in_use
+            retired = ", ".join(symbol for symbol in given_out if symbol in listed)
             assert last == f"Symbols no longer in use: {retired or 'none'}", last
 
         with open("old", "w", encoding="utf-8", newline="\r\n" if number % 3 == 0 else "\n") as file:
@@ -323,3 +325,8 @@ for first, last, train_count, change_counts in [
 ]:
     period = between(first, last)
     check_editions(period, invent_editions(period, train_count, change_counts))
+
+# The newest train is withdrawn, and the next new one only comes some editions later.
+period = between("2027-03-01", "2027-03-31")
+chain = [[0, 1, 2, 3], [0, 1], [0, 1], [0], [0], [4], [4, 3], [4], [4], [4, 2]]
+check_editions(period, [({}, {f"IC {n}": frozenset([period[n]]) for n in numbers}) for numbers in chain])
