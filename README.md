@@ -113,7 +113,8 @@ under it. Apart from the first rule here, splitting the file's text into entries
 - No line with a colon, even a comment, comes between an entry's heading and any of its dates. That goes
   by the line numbers that the program notes for them, which are only tested.
 - In a file that's accepted, each train's entry gives one train, with its name and just its dates, and
-  none of those is outside the period. Each holiday set has just its entry's dates in the period.
+  none of those is outside the period. Each holiday set has just its entry's dates in the period, and no
+  two spaces in a row in its name.
 - The period has each of its dates once, with its real weekday.
 - Every train gets one row, in order.
 - Two trains have the same symbol exactly when they have the same dates, and exactly when they have the
@@ -134,7 +135,9 @@ them is only tested, so it's also only tested that a printed page passes on just
   for each symbol, and no symbol that's both in a row and no longer in use.
 - Dates that are in two editions in a row keep their symbol. Through any chain of editions, a symbol never
   stands for two different sets of dates.
-- The symbols no longer in use are just those that were dropped, now or earlier, and no train has one.
+- Every symbol that an edition drops is on its last line, and no symbol on that line is in one of its rows.
+  The only other symbol that can be there is the highest so far.
+- A symbol that has been dropped never comes back in any later edition, even once it's off the last line.
 - Every new, changed or withdrawn train is listed with its symbols, and no other train is. Which names
   count as the same is only tested.
 - A train's old dates, with its gains and without its losses, are exactly its new dates. That rests on the
@@ -164,8 +167,9 @@ The proofs don't say that a good file is accepted, or that the checks below alwa
   brackets are needless, and compares the key with the file's holiday sets and the real public holidays.
 - That a printed page is accepted as the old page, and that one that's cut short isn't. Pages with drawn
   names are read back, and two samples are cut at every byte.
-- Which new symbols are given, and the order of the changes and of the symbols no longer in use.
-  test/passenger.py compares chains of up to 21 editions, and one of 2,000 trains, with a plain model.
+- Which new symbols are given, the order of the changes and of the symbols, and that the last line has none
+  twice. test/passenger.py compares chains of up to 21 editions, and one of 2,000 trains, with a plain
+  model.
 - How good the wordings are. Of 300 trains that are made from a likely recipe, 293 score no worse than
   the recipe's own words, and together they score about a tenth of their plain lists. In the timetable
   year 2027, every weekly pattern is said as just that.

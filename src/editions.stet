@@ -98,6 +98,17 @@ pub proof fn symbols_keep_their_meaning(chain: [Edition], train: PrintedTrain) {
   if chain.size > 1 { symbols_keep_their_meaning(chain[..chain.size - 1], train) }
 }
 
+// A symbol that no row has any more never comes back, even once it's off the last line.
+pub proof fn dropped_symbols_stay_dropped(chain: [Edition], train: PrintedTrain) {
+  require chain.size > 1, chain[0].trains.has(train), not has_in_row(chain[1], train.symbol)
+  require every at in 1..chain.size { follows(chain[at], chain[at - 1]) }
+
+  spec latest = chain[chain.size - 1]
+  claim has_reached(latest, train.symbol) and not has_in_row(latest, train.symbol)
+
+  if chain.size > 2 { dropped_symbols_stay_dropped(chain[..chain.size - 1], train) }
+}
+
 // What comes before the first edition.
 pub fn Edition.blank() -> Edition { Edition { number: big.Integer.from_int(0), trains: [] } }
 

@@ -63,12 +63,22 @@ pub fn retired(previous: Edition, in_use: [Text]) -> List<Text> {
         and (has_in_row(previous, symbol) or is_highest(symbol, previous, in_use)))
   }
 
+  // Whichever symbol has been given out, the new page shows it or a later one.
+  claim every symbol: Text {
+    if has_reached(previous, symbol) {
+      any other in in_use + result { not is_before(other, symbol) }
+    }
+  }
+
   var earlier = Set.of(previous.trains.map(train => train.symbol))
   highest = highest_of(previous.shown_symbols() + in_use)
+  prove every train in previous.trains { not is_before(highest, train.symbol) }
+  prove if previous.retired.has(highest) { is_highest(highest, previous, in_use) }
   if previous.retired.has(highest) { earlier.add(highest) }
 
   var dropped = earlier.difference(Set.of(in_use)).keys()
   dropped.sort_with((a, b) => is_before(a, b))
+  prove previous.shown_symbols().is_empty() or (in_use + dropped).has(highest)
   dropped
 }
 
@@ -84,7 +94,9 @@ fn highest_of(symbols: [Text]) -> Text {
   claim symbols.is_empty() or symbols.has(result)
 
   var highest = ""
-  for symbol in symbols {
+  for at, symbol in symbols {
+    invariant if at == 0 { highest == "" } else { symbols.has(highest) }
+
     if is_before(highest, symbol) { highest = symbol }
   }
 
