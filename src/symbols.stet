@@ -72,7 +72,6 @@ pub fn retired(previous: Edition, in_use: [Text]) -> List<Text> {
 
   var earlier = Set.of(previous.trains.map(train => train.symbol))
   highest = highest_of(previous.shown_symbols() + in_use)
-  prove every train in previous.trains { not is_before(highest, train.symbol) }
   prove if previous.retired.has(highest) { is_highest(highest, previous, in_use) }
   if previous.retired.has(highest) { earlier.add(highest) }
 

@@ -91,6 +91,7 @@ pub fn parse(text: Str) -> Timetable {
   var trains = List<Train>(), train_names = Set<Text>()
   var sets = List<HolidaySet>(), set_names = Set<Text>()
   for index in 1..entries.size {
+    // Each entry so far has become its train or its holiday set.
     invariant are_trains_of(trains, entries[..index], period)
     invariant has_sets_of(sets, entries[..index], period)
     invariant holidays.have_distinct_names(sets)
