@@ -108,48 +108,50 @@ take a few times as long.
 
 ## How sure it is
 
-**Proved,** from the file's entries to the printed page. An entry is a heading with the dates and ranges
-under it. Apart from the first rule here, splitting the file's text into entries is only tested.
-- No line with a colon, even a comment, comes between an entry's heading and any of its dates. That goes
-  by the line numbers that the program notes for them, which are only tested.
+**Proved,** once the planners' file has been split into entries. An entry is a heading with the dates and
+ranges under it. Splitting the file, and reading its period, are only tested, apart from the first rule here.
+- No line with a colon, even a comment, comes between a heading and any of its dates. The proof goes by the
+  line numbers that the program notes for them, which are only tested.
 - In a file that's accepted, each train's entry gives one train, with its name and just its dates, and
-  none of those is outside the period. Each holiday set has just its entry's dates in the period, and no
-  two spaces in a row in its name.
+  none of those is outside the period.
+- Each holiday set in the file has just those of its dates that are in the period. Its name never has two
+  spaces in a row.
 - The period has each of its dates once, with its real weekday.
 - Every train gets one row, in order.
 - Two trains have the same symbol exactly when they have the same dates, and exactly when they have the
   same footnote.
-- The weekdays, ranges and exceptions chosen for a footnote add up to exactly its train's dates.
-- A footnote's characters, and 5 for each exception, come to no more than the characters in the plain
-  list of its dates. That list is defined apart from the code, in src/plain_lists.stet.
+- The weekdays, ranges and exceptions chosen for a footnote add up to exactly its train's dates. That its
+  words say the same is checked on every run (see below).
+- A footnote never scores worse than the plain list of its dates, such as "Runs 1, 8 May, 2 Jun".
 - Each holiday set that's chosen for a footnote is in the key once, and no other set is.
-- A run that succeeds prints each row's name, symbol and whole footnote, three more lines, and each of
-  the key's holiday sets. A later edition adds a blank line, a heading, each change or "No train has
-  changed.", and the symbols no longer in use. Nothing else is printed. What the three lines, the blank
-  line and the heading say is only tested.
+- A run that succeeds prints every row in full, and the key's holiday sets. A later edition also prints each
+  change, or "No train has changed.", and the symbols no longer in use. The only other lines are the blank
+  ones, the two above the key and the heading of the changes. What those say, including the period and the
+  edition's number, is only tested.
 - A file that's refused prints no page. Apart from `--help`, the exit code is 0 only if the page was printed.
 
-**Proved of later editions,** from the trains, symbols and dates that were read from the old page. Reading
-them is only tested, so it's also only tested that a printed page passes on just what its edition had.
-- An old page that's accepted has each train once, one symbol for each set of dates and one set of dates
-  for each symbol, and no symbol that's both in a row and no longer in use.
-- Dates that are in two editions in a row keep their symbol. Through any chain of editions, a symbol never
-  stands for two different sets of dates.
+**Proved of later editions,** once the old page has been read. Reading it is only tested. The rules about
+several editions hold if each was made from the whole, unedited page of the one before. An old page that has
+lost a row can still be accepted, and that row's symbol may then go to other dates.
+- In the rows of an old page that's accepted, no train comes twice, and two trains have the same symbol
+  exactly when they have the same dates. No row has a symbol that the last line calls no longer in use.
+- A set of dates keeps its symbol from one edition to the next, as long as some train has those dates.
+  However many editions follow, a symbol never stands for two different sets of dates.
 - Every symbol that an edition drops is on its last line, and no symbol on that line is in one of its rows.
   The only other symbol that can be there is the highest so far.
 - A symbol that has been dropped never comes back in any later edition, even once it's off the last line.
 - Every new, changed or withdrawn train is listed with its symbols, and no other train is. Which names
   count as the same is only tested.
-- A train's old dates, with its gains and without its losses, are exactly its new dates. That rests on the
-  check below, which reads their words back.
+- A train's old dates, with its gains and without its losses, are exactly its new dates. That the words for
+  the gains and losses say the same is checked on every run.
 
 The proofs don't say that a good file is accepted, or that the checks below always pass. Those are tested.
 
 **Checked on every run,** which stops with nothing printed if a check fails:
-- Each footnote's words are read back, and give exactly its train's dates. So are the dates of each
-  holiday set in the key, and each train's gains and losses. The reader refuses weekdays before more than
-  one date or range, unless those are in brackets. It's proved that nothing can skip these checks. The
-  reader itself is only tested, and it shares the names of weekdays and months with the writer.
+- The program reads each footnote's words back, and they have to give exactly its train's dates. Where
+  weekdays come before more than one date or range, those have to be in brackets. It also reads back each
+  holiday set in the key, and each train's gains and losses. It's proved that nothing can skip these checks.
+  The code that reads is only tested, and shares its names of weekdays and months with the code that writes.
 - Python's weekdays and month lengths agree with Stet's own.
 
 **Only tested:**
@@ -158,7 +160,8 @@ The proofs don't say that a good file is accepted, or that the checks below alwa
   added, changed or dropped at each place.
 - That names don't mislead. The proofs compare names and footnotes character by character. Drawn names test
   that spaces and invisible characters can't make two that look the same, and that no footnote uses a
-  name such as "October" for other days.
+  name such as "October" for other days. Some such names, like "weekeinden" and "Mo-Fr", still get through
+  (see REVIEWS.md).
 - The built-in public holidays. Easter is compared with a second formula for the years 1583 to 9999, and
   the printed holidays with a separate list for 2025 to 2052.
 - That the words mean to a passenger what they mean to the program. test/passenger.py reads over 8,000
