@@ -1,5 +1,59 @@
 # Reviews
 
+## 2027-01-07, second review, of commit 3bce4e2
+
+One more small bug was found. The code hasn't changed since the review below, so its bug and gaps stand.
+The inputs here all begin with `period: 2026-12-13..2027-12-11`.
+
+### Bug: a remark right after a train's number and colon joins its name, if it begins with two digits
+
+    train 1521:52 weeks except: 2027-01-05
+
+- **Right answer:** exit code 1 and no page, as it gives with a space before "52". NOTES.md says that a name
+  may have a colon only in a time, and that a second heading, or a remark with a colon, after a heading's
+  colon is a mistake. "1521:52" isn't a time, and a heading needs no space after its colon.
+- **What it did:** it printed `1521:52 weeks except  A  Runs 5 Jan`, and exited with 0. That's the one day on
+  which the train doesn't run. Only the odd name shows that something is wrong.
+- It also accepts `train 1521:25 Dec and: 2027-01-05` and `train 1521:01-03-2027 train 1523: 2027-01-05`.
+  Each gives one row, with "Runs 5 Jan", and the first date is left in the name.
+
+### For the owner to decide
+
+README.md or NOTES.md names each of these gaps, and the review below doesn't list them. Each exits with 0.
+
+1. **An old page that was corrected by hand hides the change, and its symbol gets other dates.** Print
+   `holidays fair: 2027-03-06 2027-06-12 2027-10-09` and a train with those dates, which gives
+   `A  Runs on fair`. The fair moves to 16 Oct, and an editor corrects the page's key. With that page as OLD
+   and the new dates, the train keeps A and "No train has changed.", though the posters say 9 Oct. The
+   unedited page gives "A is now B; gains 16 Oct; loses 9 Oct". Should a page carry a checksum?
+2. **Which names a footnote avoids is hard to foresee.** With the three dates above, sets called "every day"
+   and "Sundays only" give "Runs on every day" and "Runs on Sundays only", for three Saturdays. NOTES.md
+   allows that, as each has another word. But "vrij", "dag", "week 42", "M" and "T" are never named, while
+   "vrije" and "S" are, though NOTES.md says that a name with any other word is used. The dates are then
+   right, only longer, and a test asks for this of "week 42". Should NOTES.md say so?
+3. **A train with two seasons often gets a roundabout wording.** The dates are always right.
+   - Mon–Fri in March and April, and daily in July and August, gives "Runs Mon–Fri in Mar–Aug; not in
+     May–Jun; also daily in Jul–Aug". That scores 72, and "Runs Mon–Fri in Mar–Apr; also daily in Jul–Aug" 51.
+   - With the school holidays of examples/2027.txt, "Runs Sat & Sun in Jul–Oct; also Mon–Fri during school
+     holidays" (67) comes out as 15 ranges of dates (150).
+   - Of 4,224 such recipes, 402 scored worse than their own words, and 80 by more than half. README.md's
+     sample has 7 worse in 300.
+
+### What was tried
+
+- Every possible train in three periods of 14 or 15 days, over New Year, 29 February and King's Day (65,536
+  trains). test/passenger.py's reader checked them, and a shuffled second edition. The plain list won each tie.
+- All 127 weekly patterns, alone and with or without the public holidays, in the timetable years 2025 to 2036.
+- 64 pages printed by the program as it was before the last ticket, as OLD, some with two spaces in a set's
+  name. The next edition differed from that program's only in its last line, and was the same as the one
+  made from a page with the short list.
+- 1,925 damaged copies of a second edition, with a character or a line changed. None caused a panic.
+- About 129,000 Unicode characters in trains' names, and 267 spaces, invisible characters and ASCII ones in
+  holiday sets' names. Each page served as OLD, with no train changed.
+- Up to 1,000 holiday sets, and trains made of up to 30 of them. No run took over 3 s.
+- Forty runs at once, slow non-blocking pipes, an empty environment, wrong Python settings, file names that
+  aren't UTF-8, swapped or repeated arguments, and output written over OLD itself, which is then refused.
+
 ## 2027-01-07, of commit 19c6720
 
 One small bug was found. With the key, no footnote gave wrong dates, and nothing panicked or was slow.
