@@ -561,3 +561,24 @@ test "a previous page that can't be used is named, and nothing is printed" with 
     expect run_command("--previous x trains") == refusal(2, "\"x\": no such file or folder")
   })
 }
+
+test "a previous page whose changes contradict its rows is refused" with scenarios {
+  start = """
+    1  A  Runs 1 Mar
+
+    Edition 2. Valid 13 Dec 2026–11 Dec 2027. Ranges include both ends.
+    Where two parts of a footnote disagree, the later one holds.
+
+    Changes since edition 1:
+
+    """
+
+  lost_row = start + "2: new, B\nSymbols no longer in use: none\n"
+  lost_symbol = start + "2: withdrawn, was B\n3: withdrawn, was C\nSymbols no longer in use: B\n"
+  input = "period: 2026-12-13..2027-12-11\ntrain 1: 2027-03-01\ntrain 3: 2027-07-07\n"
+  with_tool(() => {
+    expect run_after(lost_row, input) == refusal(1, "old.txt: line 7: \"2\" has no row")
+    expect run_after(lost_symbol, input)
+      == refusal(1, "old.txt: line 8: C is neither in a row nor on the last line")
+  })
+}
