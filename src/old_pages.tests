@@ -267,3 +267,98 @@ test "a symbol can't be both in a row and no longer in use" {
   expect outcome(third_edition(retired: "B, D"))
     == "line 2: B is no longer in use, according to line 15"
 }
+
+// These pages have trains "t0" to "t2", which run on either, both or neither of two dates.
+data Dates { in_march: Bool, in_may: Bool }
+type TrainNumber = Int where 0 <= it < 3
+
+fn Dates.symbol(self) -> Text { ["A", "B", "C", "D"][Int(@in_march) + 2 * Int(@in_may)] }
+
+fn Dates.joined(self, march: Str, may: Str) -> Text {
+  [(@in_march, march), (@in_may, may)].filter(pair => pair.0).map(pair => pair.1).join(", ")
+}
+
+fn Dates.words(self) -> Text { @joined("1 Mar", "5 May") }
+
+// A symbol is drawn as the dates that it stands for.
+type DrawnChange =
+  | added(now: Dates)
+  | altered(was: Dates, now: Dates, gains: Dates, losses: Dates)
+  | withdrawn(was: Dates)
+
+fn DrawnChange.text(self) -> Text {
+  match self {
+    :added(now) => "new, {now.symbol()}"
+    :withdrawn(was) => "withdrawn, was {was.symbol()}"
+    :altered(was, now, gains, losses) => "{was.symbol()} is now {now.symbol()}"
+      + (if gains.words() == "" { "" } else { "; gains {gains.words()}" })
+      + (if losses.words() == "" { "" } else { "; loses {losses.words()}" })
+  }
+}
+
+fn DrawnChange.is_borne_out(self, row: Dates?, on_page: [Dates]) -> Bool {
+  match self {
+    :added(now) => row == now
+    :withdrawn(was) => row is none and on_page.has(was)
+    :altered(was, now, gains, losses) => row == now
+      and on_page.has(was)
+      and (gains.words() != "" or losses.words() != "")
+      and not (if now.in_march { losses } else { gains }).in_march
+      and not (if now.in_may { losses } else { gains }).in_may
+  }
+}
+
+test "a page is refused at the first change that its rows don't bear out, and only then" (
+  rows: [Dates?; 3],
+  dropped: Dates,
+  changes: List<(TrainNumber, DrawnChange)>,
+) {
+  in_rows = rows.filter_map(row => row)
+  var top = ""
+  for number, row in rows {
+    dates = row else continue
+    footnote = if dates.words() == "" { "Does not run" } else { "Runs {dates.words()}" }
+    top.add("t{number}  {dates.symbol()}  {footnote}\n")
+  }
+
+  top.add("\nEdition 2. {valid}{how_to_read}\nChanges since edition 1:\n")
+  last = "{layout.retired_label}{if in_rows.has(dropped) { "none" } else { dropped.symbol() }}\n"
+
+  // Each change is tried below those that were right.
+  var listed = List<TrainNumber>()
+  for (number, change) in changes {
+    line = "T{number}: {change.text()}\n"
+    if change.is_borne_out(rows[number], in_rows + [dropped]) and not listed.has(number) {
+      expect parse(top + line + last, year_2027()) succeeds
+      top.add(line)
+      listed.push(number)
+    } else {
+      expect parse(top + line + last, year_2027()) fails Mistake(found)
+        and found.line_number == top.count("\n") + 1
+    }
+  }
+}
+
+test "each edition serves as the old page, but not without the row of a new or changed train" (
+  chain: [[Dates?; 3]; 4],
+) {
+  var previous: Edition? = none
+  for trains in chain {
+    var file = "period: 2026-12-13..2027-12-11\n"
+    for number, train in trains {
+      dates = train else continue
+      file.add("train t{number}: {dates.joined("2027-03-01", "2027-05-05")}\n")
+    }
+
+    page = report.page(timetables.parse(file), previous)
+    lines = layout.lines(page)
+    for at, row in page.rows {
+      if not lines.any(line => line.starts_with("{row.train}: ")) { continue }
+      damaged = (lines[..at] + lines[at + 1..]).join("\n") + "\n"
+      expect parse(damaged, page.period) fails Mistake { .. }
+    }
+
+    previous = parse(lines.join("\n") + "\n", page.period)
+    expect previous == page.edition
+  }
+}
