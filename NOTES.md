@@ -12,8 +12,9 @@
 6. Whatever is written around a heading when it's commented out, its dates never go to another train or holiday set.
 7. Through any chain of editions, a symbol never stands for two different sets of dates, and dates that are in two editions in a row keep their symbol.
 8. A train's old dates, with its gains and without its losses, are exactly its new dates, and no new, changed or withdrawn train goes unlisted.
-9. Every page that the program prints is accepted as OLD for the same period.
+9. Every page that the program has printed is accepted as OLD for the same period.
 10. Every symbol that an edition drops is on its last line, and no symbol on that line is in one of its rows.
+11. An old page whose changes contradict its rows is refused. README.md says what's compared.
 
 ## Other rules that a user would notice
 - The page is in English.
@@ -37,4 +38,4 @@
 - Only one mistake in OLD is reported, and a mistake in the planners' file comes first. OLD may begin with a byte order mark.
 - OLD's columns needn't line up, unless a name looks like the rest of a row. Its key may have a set that no footnote mentions, but none twice. Its symbols that are no longer in use may be in any order, and may include all that earlier editions dropped.
 - OLD's key may have a name with two spaces in a row, as pages once could. If that lets its rows be read in two ways, it's refused.
-- OLD's lines about changed trains have to be well formed, but they aren't compared with its rows.
+- OLD's changes may be in any order, and are matched to its rows by name, as trains are between editions. They're checked last, and the first that's wrong is reported.

@@ -87,10 +87,15 @@ the old page.
 
 The old page is refused, with exit code 1, if it's for another period, is cut short, isn't such a page,
 has a footnote that its key doesn't explain, or disagrees with itself about a train or a symbol. Its lines
-may end in CR LF.
+may end in CR LF. Its changes have to agree with its rows, or the message gives the line of the change:
+- A new or changed train has a row, with the symbol that the change gives it. That row's dates have all its
+  gains and none of its losses.
+- A withdrawn train has no row, and no train is listed twice.
+- The symbol that a changed or withdrawn train had is in a row or on the last line.
 
 There are two limits:
-- A hand-edited page that still passes is taken at its word.
+- Pages have no checksum, so a lost row or an edited key goes unseen unless the page contradicts itself in
+  one of those ways. A symbol may then go to other dates.
 - Two editions made from the same page know nothing of each other, so they may give one symbol to
   different dates. Always go on from the latest.
 
@@ -131,10 +136,10 @@ ranges under it. Splitting the file, and reading its period, are only tested, ap
 - A file that's refused prints no page. Apart from `--help`, the exit code is 0 only if the page was printed.
 
 **Proved of later editions,** once the old page has been read. Reading it is only tested. The rules about
-several editions hold if each was made from the whole, unedited page of the one before. An old page that has
-lost a row can still be accepted, and that row's symbol may then go to other dates.
+several editions hold if each was made from the whole, unedited page of the one before.
 - In the rows of an old page that's accepted, no train comes twice, and two trains have the same symbol
   exactly when they have the same dates. No row has a symbol that the last line calls no longer in use.
+- The changes of an old page that's accepted agree with its rows and its last line, in the three ways above.
 - A set of dates keeps its symbol from one edition to the next, as long as some train has those dates.
   However many editions follow, a symbol never stands for two different sets of dates.
 - Every symbol that an edition drops is on its last line, and no symbol on that line is in one of its rows.
@@ -169,7 +174,8 @@ The proofs don't say that a good file is accepted, or that the checks below alwa
   past a comma between dates only inside brackets. It checks the dates, symbols and scores, and that no
   brackets are needless, and compares the key with the file's holiday sets and the real public holidays.
 - That a printed page is accepted as the old page, and that one that's cut short isn't. Pages with drawn
-  names are read back, and two samples are cut at every byte.
+  names are read back, and two samples are cut at every byte. Drawn editions are refused without the row of
+  a new or changed train.
 - Which new symbols are given, the order of the changes and of the symbols, and that the last line has none
   twice. test/passenger.py compares chains of up to 21 editions, and one of 2,000 trains, with a plain
   model.

@@ -134,7 +134,7 @@ pub fn between(earlier: [PrintedTrain], later: [PrintedTrain], period: Period) -
   found
 }
 
-fn positions_by_name(trains: [PrintedTrain]) -> Map<Text, Size> {
+pub fn positions_by_name(trains: [PrintedTrain]) -> Map<Text, Size> {
   claim every train in trains { result.has(names.key(train.name)) }
   claim every key, at in result { at < trains.size and names.key(trains[at].name) == key }
 

@@ -39,7 +39,7 @@ pub spec fn has_in_row(edition: Edition, symbol: Text) -> Bool {
   any train in edition.trains { train.symbol == symbol }
 }
 
-spec fn shows(edition: Edition, symbol: Text) -> Bool {
+pub spec fn shows(edition: Edition, symbol: Text) -> Bool {
   has_in_row(edition, symbol) or edition.retired.has(symbol)
 }
 

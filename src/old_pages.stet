@@ -1,7 +1,8 @@
 // Reads a page that the program printed earlier, from nothing but what's on it.
 import big
 import unicode
-import ./editions { Edition, PrintedTrain, agree, has_each_train_once, is_consistent }
+import ./changes { positions_by_name }
+import ./editions { Edition, PrintedTrain, agree, has_each_train_once, is_consistent, shows }
 import ./holidays { HolidaySet }
 import ./layout
 import ./names
@@ -12,6 +13,9 @@ import ./timetables { Mistake }
 
 pub fn parse(bytes: [u8], period: Period) -> Edition {
   claim if succeeds { is_consistent(result) and has_each_train_once(result.trains) }
+  claim if succeeds {
+    any read_changes(_, _, _, _) returned ending { bears_out(result, ending.0) }
+  }
 
   lines = split_lines(bytes)
   rows_end = end_of_part(lines, 0)
@@ -19,12 +23,14 @@ pub fn parse(bytes: [u8], period: Period) -> Edition {
   expect_line(lines, rows_end + 2, layout.how_to_read)
   key_end = end_of_part(lines, rows_end + 3)
   sets = read_key(lines, rows_end + 3, key_end, period)
-  retired = read_changes(lines, key_end, number, period)
+  (listed, retired) = read_changes(lines, key_end, number, period)
 
   trains = read_rows(split_rows(lines[..rows_end], number, sets, period), sets, period)
   check_trains(trains)
   check_retired(retired, lines.size - 1, trains)
-  Edition { number, trains, retired }
+  edition = Edition { number, trains, retired }
+  check_changes(listed, edition)
+  edition
 }
 
 // In this module, `at` counts lines from 0.
@@ -109,20 +115,40 @@ fn split_name(line: Str) -> (Str, Str)? {
   (name, try rest)
 }
 
-// Reads all that follows the key, and returns the symbols that are no longer in use.
-fn read_changes(lines: [Str], key_end: Int, number: big.Integer, period: Period) -> List<Text> {
+// What a line about a change says. A new train had no symbol, and a withdrawn one has none now.
+type ListedChange {
+  at: Int,
+  name: Text,
+  was: Text?,
+  now: Text?,
+  gains: DaySet = [],
+  losses: DaySet = [],
+}
+
+// Reads all that follows the key, and returns the changes and the symbols that are no longer in
+// use.
+fn read_changes(
+  lines: [Str],
+  key_end: Int,
+  number: big.Integer,
+  period: Period,
+) -> (List<ListedChange>, List<Text>) {
   if number.to_int() == 1 {
     if key_end < lines.size {
       fail mistake(key_end, "expected the page to end after its key")
     }
 
-    return []
+    return ([], [])
   }
 
   expect_line(lines, key_end + 1, layout.changes_heading(number))
-  var at = key_end + 2
-  while is_change(line_at(lines, at), period) { at += 1 }
-  if at == key_end + 2 {
+  var at = key_end + 2, changes = List<ListedChange>()
+  while read_change(line_at(lines, at), at, period) is some(change) {
+    changes.push(change)
+    at += 1
+  }
+
+  if changes.is_empty() {
     expect_line(lines, at, layout.no_changes)
     at += 1
   }
@@ -134,23 +160,35 @@ fn read_changes(lines: [Str], key_end: Int, number: big.Integer, period: Period)
     fail mistake(at + 1, "expected the page to end after its changes")
   }
 
-  retired
+  (changes, retired)
 }
 
-fn is_change(line: Str, period: Period) -> Bool {
-  (_, change) = split_name(line) else return false
-  if (change.strip_prefix("new, ") else change.strip_prefix("withdrawn, was ")) is some(symbol) {
-    return symbols.is_symbol(symbol)
+fn read_change(line: Str, at: Int, period: Period) -> ListedChange? {
+  (name, change) = try split_name(line)
+  if change.strip_prefix("new, ") is some(now) {
+    return ListedChange { at, name, was: none, now: try read_symbol(now) }
+  }
+
+  if change.strip_prefix("withdrawn, was ") is some(was) {
+    return ListedChange { at, name, was: try read_symbol(was), now: none }
   }
 
   (before_losses, losses) = change.cut_text("; loses ")
   (both_symbols, gains) = before_losses.cut_text("; gains ")
-  (was, some(now)) = both_symbols.cut_text(" is now ") else return false
-  dates = [gains, losses].filter_map(text => text)
-  symbols.is_symbol(was)
-    and symbols.is_symbol(now)
-    and not dates.is_empty()
-    and dates.all(text => reading.read_dates(text, period) is not none)
+  (was, now) = both_symbols.cut_text(" is now ")
+  if gains is none and losses is none { return none }
+  ListedChange {
+    at,
+    name,
+    was: try read_symbol(was),
+    now: try read_symbol(try now),
+    gains: if gains is some(dates) { try reading.read_dates(dates, period) } else { [] },
+    losses: if losses is some(dates) { try reading.read_dates(dates, period) } else { [] },
+  }
+}
+
+fn read_symbol(text: Str) -> Text? {
+  if symbols.is_symbol(text) { text } else { none }
 }
 
 fn read_retired(line: Str) -> List<Text>? {
@@ -274,5 +312,80 @@ fn check_retired(retired: [Text], retired_at: Int, trains: [PrintedTrain]) {
   unused = Set.of(retired)
   if trains.find_where(train => unused.has(train.symbol)) is some(at) {
     fail mistake(at, "{trains[at].symbol} is no longer in use, according to line {retired_at + 1}")
+  }
+}
+
+// No train is listed twice, each is in the rows as its change says, and its old symbol is still on
+// the page.
+spec fn bears_out(edition: Edition, changes: [ListedChange]) -> Bool {
+  every i, change in changes {
+    (every j in 0..i { names.key(changes[j].name) != names.key(change.name) })
+      and fits_rows(change, edition.trains)
+      and if change.was is some(symbol) { shows(edition, symbol) }
+  }
+}
+
+spec fn fits_rows(change: ListedChange, trains: [PrintedTrain]) -> Bool {
+  if change.now is none {
+    return every train in trains { names.key(train.name) != names.key(change.name) }
+  }
+
+  any train in trains {
+    names.key(train.name) == names.key(change.name) and fits(change, train)
+  }
+}
+
+// The row has the change's symbol, all its gains and none of its losses.
+spec fn fits(change: ListedChange, train: PrintedTrain) -> Bool {
+  change.now == train.symbol and every at, runs in train.days {
+    (if change.gains.get(at) == true { runs }) and if change.losses.get(at) == true { not runs }
+  }
+}
+
+// A page that has lost a row, or a symbol on its last line, would let that symbol go to other
+// dates.
+fn check_changes(changes: [ListedChange], edition: Edition) {
+  proved require has_each_train_once(edition.trains)
+
+  claim succeeds == bears_out(edition, changes)
+
+  rows = positions_by_name(edition.trains)
+  shown = Set.of(edition.shown_symbols())
+  var listed = Map<Text, Int>()
+  for index, change in changes {
+    invariant bears_out(edition, changes[..index])
+    invariant every i in 0..index { listed.has(names.key(changes[i].name)) }
+    invariant every key, _ in listed {
+      any i in 0..index { names.key(changes[i].name) == key }
+    }
+
+    key = names.key(change.name)
+    if listed.get(key) is some(earlier) {
+      fail mistake(change.at, "\"{change.name}\" is also on line {earlier + 1}")
+    }
+
+    listed[key] = change.at
+    match rows.get(key) {
+      some(row) => check_row(change, edition.trains[row], row)
+      none => if change.now is not none { fail mistake(change.at, "\"{change.name}\" has no row") }
+    }
+
+    if change.was is some(symbol) and not shown.has(symbol) {
+      fail mistake(change.at, "{symbol} is neither in a row nor on the last line")
+    }
+  }
+}
+
+fn check_row(change: ListedChange, train: PrintedTrain, row: Int) {
+  claim succeeds == fits(change, train)
+
+  if change.now != train.symbol {
+    fail mistake(change.at, "\"{change.name}\" has {train.symbol} on line {row + 1}")
+  }
+
+  for at, runs in train.days {
+    if (if runs { change.losses } else { change.gains }).get(at) == true {
+      fail mistake(change.at, "these gains and losses don't fit the dates on line {row + 1}")
+    }
   }
 }

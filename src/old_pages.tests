@@ -17,10 +17,10 @@ fn outcome(page: [u8]) -> Text {
 }
 
 const sample_rows = """
-  IC 1521    A  Runs 5 May
-  the 08:15  B  Runs on the 10:30 fair; also 1 Jan
-  Liège      C  Does not run
-  7          A  Runs Wednesdays 3–9 May
+  IC 1521                   A  Runs 5 May
+  the 08:15                 B  Runs on the 10:30 fair; also 1 Jan
+  Liège                     C  Does not run
+  Symbols no longer in use  A  Runs Wednesdays 3–9 May
 
   """
 
@@ -46,7 +46,7 @@ test "a page is read with its own key, whatever its line ends" {
     IC 1521|A|2027-05-05
     the 08:15|B|2027-01-01 2027-07-03 2027-07-10
     Liège|C|
-    7|A|2027-05-05
+    Symbols no longer in use|A|2027-05-05
     """
 }
 
@@ -256,7 +256,7 @@ test "a later edition's changes have to be well formed" {
     "1: A is now B; loses 1 Jan; gains 2 Jan",
     "No train has changed.",
   )
-  expect outcome(third_edition("7: new, A\n{wrong}\n")) == "line 12: {unexpected}"
+  expect outcome(third_edition("IC 1521: new, A\n{wrong}\n")) == "line 12: {unexpected}"
   expect outcome(third_edition(retired: each("", "D,", "D E", "d", "D, none")))
     == "line 15: {unexpected}"
   expect outcome(third_edition("")) == "line 11: expected \"No train has changed.\""
@@ -266,6 +266,20 @@ test "a later edition's changes have to be well formed" {
 test "a symbol can't be both in a row and no longer in use" {
   expect outcome(third_edition(retired: "B, D"))
     == "line 2: B is no longer in use, according to line 15"
+}
+
+test "a change that the rows contradict is refused, with the reason" {
+  (change, message) = each(
+    ("8: D is now A; gains 5 May", "\"8\" has no row"),
+    ("Liège: new, B", "\"Liège\" has C on line 3"),
+    ("Liège: withdrawn, was C", "\"Liège\" has C on line 3"),
+    ("Liège: D is now C; gains 5 May", "these gains and losses don't fit the dates on line 3"),
+    ("the 08:15: D is now B; loses in Jul", "these gains and losses don't fit the dates on line 2"),
+    ("ic  1521: new, A", "\"ic  1521\" is also on line 11"),
+    ("Liège: F is now C; loses 5 May", "F is neither in a row nor on the last line"),
+  )
+
+  expect outcome(third_edition("IC 1521: new, A\n{change}\n")) == "line 12: {message}"
 }
 
 // These pages have trains "t0" to "t2", which run on either, both or neither of two dates.
