@@ -1,7 +1,7 @@
 # Notes
 
 ## Open questions
-- May the last line repeat one symbol that an earlier edition dropped? It was asked to list just those that this edition drops. But new symbols go on after the highest on OLD, so a page that left off the highest symbol so far would let the next edition give it to other dates, against rule 7. So while no row has that symbol, it stays at the end of the last line, even in place of "none". It goes once a new symbol has been given. To have it off that line, the page would need another place for it, such as a line of its own.
+None.
 
 ## Rules that must always hold
 1. A footnote, read back with the page's key, gives exactly the dates on which its train runs, even to a reader who never carries weekdays past a comma between dates, unless that comma is inside brackets.
@@ -13,7 +13,7 @@
 7. Through any chain of editions, a symbol never stands for two different sets of dates, and dates that are in two editions in a row keep their symbol.
 8. A train's old dates, with its gains and without its losses, are exactly its new dates, and no new, changed or withdrawn train goes unlisted.
 9. Every page that the program has printed is accepted as OLD for the same period.
-10. Every symbol that an edition drops is on its last line, and no symbol on that line is in one of its rows.
+10. Every symbol that an edition drops is on its last line, and no symbol on that line is in one of its rows. The last line also keeps the highest symbol so far, while no row has it.
 11. An old page whose changes contradict its rows is refused. README.md says what's compared.
 
 ## Other rules that a user would notice
@@ -34,7 +34,7 @@
 - A month carries its year only if the period has that month twice.
 - Seasons come first in a footnote, then holiday sets, then the remaining exceptions.
 - The plain list of dates names each month once ("Runs 1, 8 May, 2 Jun"), has no exceptions, and wins a tie.
-- An edition drops the symbols that a row of OLD has, and none of its own rows has. The last line lists each once, in symbol order, or says "none". Of those that earlier editions dropped, it has only the highest symbol so far (see the open question).
+- An edition drops the symbols that a row of OLD has, and none of its own rows has. The last line lists each once, in symbol order, or says "none". Of those that earlier editions dropped, it has only the highest symbol so far.
 - Only one mistake in OLD is reported, and a mistake in the planners' file comes first. OLD may begin with a byte order mark.
 - OLD's columns needn't line up, unless a name looks like the rest of a row. Its key may have a set that no footnote mentions, but none twice. Its symbols that are no longer in use may be in any order, and may include all that earlier editions dropped.
 - OLD's key may have a name with two spaces in a row, as pages once could. If that lets its rows be read in two ways, it's refused.
