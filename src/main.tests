@@ -582,3 +582,12 @@ test "a previous page whose changes contradict its rows is refused" with scenari
       == refusal(1, "old.txt: line 8: C is neither in a row nor on the last line")
   })
 }
+
+test "a remark right after a heading's colon doesn't pass for a time" with scenarios {
+  heading = "{each("train", "holidays")} 1521:52 weeks except"
+  message = "there's a second \":\", and a name can only have one in a time such as 08:15"
+  with_tool(() => {
+    expect run_command("", input: "period: 2026-12-13..2027-12-11\n{heading}: 2027-01-05\n")
+      == refusal(1, "line 2: {message}")
+  })
+}
