@@ -451,3 +451,28 @@ test "after any one slip of the keyboard, no date is lost unless the file is ref
 
   expect accepted > sample.size
 }
+
+// Each colon is in a time of its own: one or two digits, the colon and two digits.
+fn has_only_times(name: Str) -> Bool {
+  name.bytes.split_where(byte => not byte.is_digit() and byte != ':').all(piece => {
+    (hours, minutes) = piece.cut(':')
+    minutes is none or (hours.size is 1 | 2 and minutes?.size == 2 and minutes?.has(':') == false)
+  })
+}
+
+test "a name's colons are accepted just when they're in times" {
+  keyword = each("train", "holidays")
+  var names: List<Text> = [""]
+  for _ in 0..9 {
+    names = names.flat_map(name => ["1", ":", "x"].map(next => name + next))
+  }
+
+  for name in names {
+    entries = parse_entries("{period_line}{keyword} {name}: 2027-01-05") catch mistake {
+      expect not has_only_times(name) and mistake.line_number == 2
+      continue
+    }
+
+    expect has_only_times(name) and entries[1].name == name
+  }
+}
