@@ -25,7 +25,7 @@ None.
 - A repeated date counts once.
 - Two trains, or two holiday sets, can't have the same name, whatever its case, the kind or number of spaces between its words, or its invisible characters.
 - A name can't have control characters, and a holiday set's can't have a semicolon, or two spaces in a row inside it. Only ordinary spaces count, as only they separate the page's columns. Otherwise a name is printed as given.
-- A name may have a colon only in a time, such as "08:15", and no date after that. So a second heading, or a remark with a colon, after a heading's colon is a mistake.
+- Two times in a name can't share digits, so "8:15:30" is a mistake.
 - If dates are below several comments with a colon, the message gives the line of the nearest. A line of only commas isn't a line of dates.
 - Lines end in LF or CR LF. Any other line break inside a line is a mistake, even in a comment.
 - The public holidays are New Year's Day, Easter Sunday and Monday, King's Day, Ascension Day, Whit Sunday and Monday, and 25 and 26 December, by today's rules in every year. Good Friday and Liberation Day aren't among them.

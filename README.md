@@ -39,6 +39,10 @@ footnotes may mention. The Dutch `public holidays` are built in, unless you give
 A holiday set's name can't have two spaces in a row inside it, since those separate the page's columns.
 A train's name can.
 
+A name may have a colon only in a time, which is one or two digits, a colon and two digits, with no digit
+on either side, as in 8:15 or 25:10. So a second heading, or a remark with a colon, after a heading's colon
+is a mistake.
+
 A comment needs a line of its own. One that has a colon anywhere in it may be a heading, so the file is
 refused if there are dates on the lines below it, up to the next heading. To take a train out, comment
 out all its lines.
@@ -46,6 +50,7 @@ out all its lines.
 Some mistakes can't be caught:
 - A file needs no closing line, so one that's cut short after a date looks whole.
 - Dates whose heading was deleted, or lost its colon in a comment, go to the heading above.
+- `train 12:52 weeks except: 2027-01-05` passes for a name with a time, and that train runs on 5 January.
 - The planners answer for a holiday set's name being a fair one. A set of days in July that's called
   "Christmas" is printed under that name.
 

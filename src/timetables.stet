@@ -201,7 +201,8 @@ fn check_colons(name: Str, line_number: Int) {
     fail Mistake { line_number, message: "there's another \":\" after the dates" }
   }
 
-  if shape.contains(":000") or shape.replace("0:00", "").has(':') {
+  // A time has one or two digits before its colon, and two after it.
+  if shape.contains("000:") or shape.contains(":000") or shape.replace("0:00", "").has(':') {
     message = "there's a second \":\", and a name can only have one in a time such as 08:15"
     fail Mistake { line_number, message }
   }
