@@ -591,3 +591,16 @@ test "a remark right after a heading's colon doesn't pass for a time" with scena
       == refusal(1, "line 2: {message}")
   })
 }
+
+test "a heading that lacks its colon doesn't take the next one into its name" with scenarios {
+  input = """
+    period: 2026-12-13..2027-12-11
+    train 0: 2027-03-01
+    {each("train", "holidays")} 1 2027-01-01 train 2: 2027-02-02
+    """
+
+  with_tool(() => {
+    expect run_command("", input: input)
+      == refusal(1, "line 3: the name has a date in it, so a \":\" may be missing")
+  })
+}
