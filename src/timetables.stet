@@ -61,6 +61,15 @@ spec fn has_sets_of(sets: [HolidaySet], entries: [Entry], period: Period) -> Boo
 
 spec fn is_printable(name: Str) -> Bool { not name.chars.any(c => c.is_unsafe_to_print()) }
 
+// Some part of the name is written as YYYY-MM-DD, whether or not there's such a day.
+spec fn has_date(name: Str) -> Bool {
+  any start in 0..name.size - 9 {
+    every at in start..start + 10 {
+      if at - start is 4 | 7 { name[at] == '-' } else { '0' <= name[at] <= '9' }
+    }
+  }
+}
+
 pub fn parse(text: Str) -> Timetable {
   claim if succeeds {
     are_trains_of(result.trains, parse_entries(text), result.period)
@@ -84,6 +93,15 @@ pub fn parse(text: Str) -> Timetable {
   // No footnote has a gap like those between the columns, so a row can be read in only one way.
   claim if succeeds {
     every set in result.holidays { not set.name.contains("  ") }
+  }
+
+  // A date in a name would be lost to its train or its holiday set.
+  claim if succeeds {
+    every train in result.trains { not has_date(train.name) }
+  }
+
+  claim if succeeds {
+    every set in result.holidays { not has_date(set.name) }
   }
 
   entries = parse_entries(text)
