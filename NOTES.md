@@ -15,6 +15,7 @@ None.
 9. Every page that the program has printed is accepted as OLD for the same period.
 10. Every symbol that an edition drops is on its last line, and no symbol on that line is in one of its rows. The last line also keeps the highest symbol so far, while no row has it.
 11. An old page whose changes contradict its rows is refused. README.md says what's compared.
+12. No date in the file's form ends up in a name, except on OLD and as a withdrawn train's.
 
 ## Other rules that a user would notice
 - The page is in English.
@@ -25,6 +26,7 @@ None.
 - A repeated date counts once.
 - Two trains, or two holiday sets, can't have the same name, whatever its case, the kind or number of spaces between its words, or its invisible characters.
 - A name can't have control characters, and a holiday set's can't have a semicolon, or two spaces in a row inside it. Only ordinary spaces count, as only they separate the page's columns. Otherwise a name is printed as given.
+- Anything written as YYYY-MM-DD counts as a date in a name, even 2027-02-30, or with digits next to it.
 - Two times in a name can't share digits, so "8:15:30" is a mistake.
 - If dates are below several comments with a colon, the message gives the line of the nearest. A line of only commas isn't a line of dates.
 - Lines end in LF or CR LF. Any other line break inside a line is a mistake, even in a comment.

@@ -41,7 +41,8 @@ A train's name can.
 
 A name may have a colon only in a time, which is one or two digits, a colon and two digits, with no digit
 on either side, as in 8:15 or 25:10. So a second heading, or a remark with a colon, after a heading's colon
-is a mistake.
+is a mistake. So is a date such as 2027-04-27 in a name, since a colon may be missing before it. The old page
+of a later edition may still have such names.
 
 A comment needs a line of its own. One that has a colon anywhere in it may be a heading, so the file is
 refused if there are dates on the lines below it, up to the next heading. To take a train out, comment
@@ -126,6 +127,7 @@ ranges under it. Splitting the file, and reading its period, are only tested, ap
   none of those is outside the period.
 - Each holiday set in the file has just those of its dates that are in the period. Its name never has two
   spaces in a row.
+- No train or holiday set has a date such as 2027-04-27 in its name.
 - The period has each of its dates once, with its real weekday.
 - Every train gets one row, in order.
 - Two trains have the same symbol exactly when they have the same dates, and exactly when they have the
@@ -167,7 +169,8 @@ The proofs don't say that a good file is accepted, or that the checks below alwa
 **Only tested:**
 - Reading the file's text, including its period. Drawn files have ranges, several lines, comments and
   headings that are commented out with any text around them, and one sample is tried with a character
-  added, changed or dropped at each place.
+  added, changed or dropped at each place. The rule for times is tried on every name of nine digits, colons
+  and letters.
 - That names don't mislead. The proofs compare names and footnotes character by character. Drawn names test
   that spaces and invisible characters can't make two that look the same, and that no footnote uses a
   name such as "October" for other days. Some such names, like "weekeinden" and "Mo-Fr", still get through

@@ -604,3 +604,40 @@ test "a heading that lacks its colon doesn't take the next one into its name" wi
       == refusal(1, "line 3: the name has a date in it, so a \":\" may be missing")
   })
 }
+
+test "a previous page may have names that the planners' file can't have any more" with scenarios {
+  previous = """
+    1521:52 weeks except  A  Runs on fair 2027-03-01
+    Extra 2027-04-27      B  Runs 27 Apr
+
+    Edition 2. Valid 13 Dec 2026–11 Dec 2027. Ranges include both ends.
+    Where two parts of a footnote disagree, the later one holds.
+    fair 2027-03-01: 1 Mar
+
+    Changes since edition 1:
+    1521:52 weeks except: new, A
+    Extra 2027-04-27: new, B
+    Symbols no longer in use: none
+
+    """
+
+  input = "period: 2026-12-13..2027-12-11\ntrain Extra 27 Apr: 2027-04-27\n"
+  stdout = """
+    Extra 27 Apr  B  Runs 27 Apr
+
+    Edition 3. Valid 13 Dec 2026–11 Dec 2027. Ranges include both ends.
+    Where two parts of a footnote disagree, the later one holds.
+
+    Changes since edition 2:
+    Extra 27 Apr: new, B
+    1521:52 weeks except: withdrawn, was A
+    Extra 2027-04-27: withdrawn, was B
+    Symbols no longer in use: A
+
+    """
+
+  with_tool(() => {
+    expect run_after(previous, input) == CommandResult { stdout }
+    expect run_after(stdout, input).stdout.contains("\nNo train has changed.\n")
+  })
+}

@@ -211,7 +211,7 @@ fn is_line_break(c: Char) -> Bool {
 // A heading ends at its line's last colon. If the planner meant an earlier one, as in "train 1:
 // daily except: 2027-01-05", what's between the two would pass for part of the name.
 fn check_colons(name: Str, line_number: Int) {
-  shape = name.bytes.map(byte => if byte.is_digit() { '0' } else { byte })
+  shape = shape_of(name)
   (_, some(after_colon)) = shape.cut(':') else return
 
   // A date may be mistyped, so this only looks for a year and a month.
@@ -224,6 +224,11 @@ fn check_colons(name: Str, line_number: Int) {
     message = "there's a second \":\", and a name can only have one in a time such as 08:15"
     fail Mistake { line_number, message }
   }
+}
+
+// Writes every digit as 0.
+fn shape_of(name: Str) -> List<u8> {
+  name.bytes.map(byte => if byte.is_digit() { '0' } else { byte })
 }
 
 const separators = ascii_set(" \t,")
@@ -252,6 +257,8 @@ fn parse_period(entries: [Entry]) -> Period {
 }
 
 fn new_name(entry: Entry, edit taken: Set<Text>) -> Text {
+  claim if succeeds { not has_date(entry.name) }
+
   key = names.key(entry.name)
   if key.is_empty() {
     fail entry.mistake("expected a name after \"{entry.keyword}\"")
@@ -259,6 +266,10 @@ fn new_name(entry: Entry, edit taken: Set<Text>) -> Text {
 
   if entry.name.chars.any(c => c.is_unsafe_to_print()) {
     fail entry.mistake("the name has a character that can't be printed")
+  }
+
+  if shape_of(entry.name).contains("0000-00-00") {
+    fail entry.mistake("the name has a date in it, so a \":\" may be missing")
   }
 
   if not taken.add(key) { fail entry.mistake("\"{entry.name}\" is listed twice") }

@@ -154,7 +154,7 @@ table NameStem   | text: Str {
   with_colon     | "the 08:15"
   like_a_heading | "train holidays"
   like_a_comment | "# é"
-  with_date      | "Extra 2027-01-01"
+  with_date      | "Extra 1-1-2027"
 }
 
 data DrawnRange { gap: Gap, start: u16, extra_days: u8? }
@@ -251,6 +251,19 @@ test "dates can't hide in a name, before a second colon" {
 
   expect parse(period_line + line) fails Mistake(found)
     and found == Mistake { line_number: 2, message: "there's another \":\" after the dates" }
+}
+
+test "a name can't have a date in the file's form, even a mistyped one" {
+  keyword = each("train", "holidays")
+  name = each("2027-01-01", "Extra 2027-02-30", "12027-01-01..2027-01-05", "2027-01-01 the 08:15")
+  message = "the name has a date in it, so a \":\" may be missing"
+  expect parse("{period_line}{keyword} {name}:\n  2027-03-03") fails Mistake(found)
+    and found == Mistake { line_number: 2, message }
+}
+
+test "a name may have a date in another form" {
+  name = each("Extra 27 Apr", "27-04-2027", "2027-04", "2027-4-27", "20270427", "2027/04/27")
+  expect trains_in("{period_line}train {name}:") == ["{name}="]
 }
 
 test "a remark or a heading after the colon doesn't become part of the name" {
