@@ -641,3 +641,30 @@ test "a previous page may have names that the planners' file can't have any more
     expect run_after(stdout, input).stdout.contains("\nNo train has changed.\n")
   })
 }
+
+test "a holiday set called \"weekeinden\" or \"Mo-Fr\" gets its dates" with scenarios {
+  input = """
+    period: 2026-12-13..2027-12-11
+    holidays weekeinden: 2027-03-06..2027-03-07 2027-06-12..2027-06-13 2027-10-09..2027-10-10
+    holidays Mo-Fr: 2027-02-09 2027-04-14 2027-09-23
+    holidays kermis: 2027-01-20 2027-07-08 2027-11-16
+    train IC 8:15: 2027-03-06..2027-03-07 2027-06-12..2027-06-13 2027-10-09..2027-10-10
+    train N 25:10: 2027-02-09 2027-04-14 2027-09-23
+    train 1521:2027-01-20 2027-07-08 2027-11-16
+    """
+
+  stdout = """
+    IC 8:15  A  Runs 6–7 Mar, 12–13 Jun, 9–10 Oct
+    N 25:10  B  Runs 9 Feb, 14 Apr, 23 Sep
+    1521     C  Runs on kermis
+
+    Valid 13 Dec 2026–11 Dec 2027. Ranges include both ends.
+    Where two parts of a footnote disagree, the later one holds.
+    kermis: 20 Jan, 8 Jul, 16 Nov
+
+    """
+
+  with_tool(() => {
+    expect run_command("", input: input) == CommandResult { stdout }
+  })
+}
