@@ -31,7 +31,7 @@ None.
 - If dates are below several comments with a colon, the message gives the line of the nearest. A line of only commas isn't a line of dates.
 - Lines end in LF or CR LF. Any other line break inside a line is a mistake, even in a comment.
 - The public holidays are New Year's Day, Easter Sunday and Monday, King's Day, Ascension Day, Whit Sunday and Monday, and 25 and 26 December, by today's rules in every year. Good Friday and Liberation Day aren't among them.
-- A footnote never names a holiday set whose name is only weekdays, months and numbers, in English or Dutch, such as "Sundays", "weekends", "25 Dec" or "oktober". It gives the dates another way. A name with any other word, such as "October break", is used.
+- A holiday set whose name has no letter and no digit, such as "†", may be named in a footnote.
 - The key gives the dates of just those holiday sets that a footnote mentions.
 - A month carries its year only if the period has that month twice.
 - Seasons come first in a footnote, then holiday sets, then the remaining exceptions.

@@ -55,6 +55,30 @@ Some mistakes can't be caught:
 - The planners answer for a holiday set's name being a fair one. A set of days in July that's called
   "Christmas" is printed under that name.
 
+## Names that a footnote avoids
+
+Nobody would look "Runs on weekeinden" up in the key. So a footnote doesn't name a holiday set whose name has
+only numbers and words from this list, and gives its dates another way. Case and punctuation don't count.
+
+These words are on the list, and so is any start of one that has three letters or more, such as "Thurs",
+"week" or "vrij":
+
+    mondays tuesdays wednesdays thursdays fridays saturdays sundays daily weekdays weekends
+    january february march april may june july august september october november december
+    maandagen dinsdagen woensdagen donderdagen vrijdagen zaterdagen zondagen dagelijks weekenden
+    maandags dinsdags woensdags donderdags vrijdags zaterdags zondags weekdagen weekeinden
+    januari februari maart mrt mei juni juli augustus oktober
+
+These are on it only in full:
+
+    and every from in of the to until up st nd rd th
+    mo tu we fr sa su mons weds thus fris sats suns
+    first second third fourth fifth sixth seventh eighth ninth tenth eleventh twelfth thirteenth
+    fourteenth fifteenth sixteenth seventeenth eighteenth nineteenth twentieth twenty thirtieth thirty
+    en t m tot van vanaf ma di wo do vr za zo s e de ste
+
+The planners answer for any other name, such as "Sundays only", which is printed as given.
+
 ## Later editions
 
 Given a page that it printed earlier, it prints the next edition:
@@ -173,8 +197,7 @@ The proofs don't say that a good file is accepted, or that the checks below alwa
   and letters.
 - That names don't mislead. The proofs compare names and footnotes character by character. Drawn names test
   that spaces and invisible characters can't make two that look the same, and that no footnote uses a
-  name such as "October" for other days. Some such names, like "weekeinden" and "Mo-Fr", still get through
-  (see REVIEWS.md).
+  name such as "October" for other days. The list of words above is compared with the program's.
 - The built-in public holidays. Easter is compared with a second formula for the years 1583 to 9999, and
   the printed holidays with a separate list for 2025 to 2052.
 - That the words mean to a passenger what they mean to the program. test/passenger.py reads over 8,000

@@ -21,20 +21,24 @@ pub fn reads_as_days(name: Str) -> Bool {
 
 // The start of a word counts too, which covers "Sunday", "Thurs" and "Oct".
 fn is_calendar_word(word: Str) -> Bool {
-  small_words.words().has(word)
+  whole_words.words().has(word)
     or (word.size >= 3 and calendar_words.words().any(whole => whole.starts_with(word)))
 }
 
-// The planners may write Dutch, which their passengers read too.
+// The planners may write Dutch, which their passengers read too. README.md gives both lists.
 const calendar_words = """
   mondays tuesdays wednesdays thursdays fridays saturdays sundays daily weekdays weekends
   january february march april may june july august september october november december
   maandagen dinsdagen woensdagen donderdagen vrijdagen zaterdagen zondagen dagelijks weekenden
+  maandags dinsdags woensdags donderdags vrijdags zaterdags zondags weekdagen weekeinden
   januari februari maart mrt mei juni juli augustus oktober
   """
 
-// These are found between the calendar's words, as in "5th of May", "up to May" and "ma t/m vr".
-const small_words = """
+// These only count in full, as in "5th of May", "1e mei", "'s zondags", "Mo-Fr" and "ma t/m vr".
+const whole_words = """
   and every from in of the to until up st nd rd th
-  en t m tot van vanaf ma di wo do vr za zo
+  mo tu we fr sa su mons weds thus fris sats suns
+  first second third fourth fifth sixth seventh eighth ninth tenth eleventh twelfth thirteenth
+  fourteenth fifteenth sixteenth seventeenth eighteenth nineteenth twentieth twenty thirtieth thirty
+  en t m tot van vanaf ma di wo do vr za zo s e de ste
   """

@@ -35,3 +35,15 @@ test "every day of a month reads as days, in figures or in words" {
 
   expect reads_as_days("{each("nineteenth", "twentieth", "thirtieth")} of May")
 }
+
+test "a name with a word that isn't on the list doesn't read as days" {
+  expect not reads_as_days(each("Sundays only", "every day", "First Advent", "1e paasdag", "fir"))
+}
+
+const readme: [u8] = embed "../README.md"
+
+test "README.md gives the whole list" {
+  for list in [calendar_words, whole_words] {
+    expect readme.contains("\n\n    {list.replace("\n", "\n    ")}\n\n")
+  }
+}
