@@ -180,3 +180,26 @@ test "a set is named only if its name says more than which days, in any period" 
   fair = "{name.text()} fair"
   expect write(days, period, [HolidaySet.of(fair, days)]).text == "Runs on {fair}"
 }
+
+test "two seasons are said as just that, with the earlier one first" {
+  expect footnote(["+12345 2027-01-01..2027-04-30", "+1234 2027-07-01..2027-09-30"])
+    == "Runs Mon–Fri in Jan–Apr; also Mon–Thu in Jul–Sep"
+  expect footnote(["+1234 2027-03-01..2027-05-31", "+123456 2027-08-01..2027-11-30"])
+    == "Runs Mon–Thu in Mar–May; also Mon–Sat in Aug–Nov"
+  expect footnote(["+7 2027-01-10..2027-03-14", "+12345 2027-05-10..2027-10-15"])
+    == "Runs Sundays 10 Jan–14 Mar; also Mon–Fri 10 May–15 Oct"
+}
+
+test "a season and a holiday set are said as just that" {
+  period = year_2027()
+  name = "school holidays"
+  dates = spans(period, school_holidays.replace("2027-05-09", "2027-05-02"))
+  summer = spans(period, "2027-07-01..2027-10-31")
+  recipe = [
+    Clause { runs: true, weekdays: weekdays("67"), spans: summer },
+    Clause { runs: true, weekdays: weekdays("12345"), spans: dates },
+  ]
+
+  expect write(running_days(recipe, period), period, [HolidaySet { name, spans: dates }]).text
+    == "Runs Sat & Sun in Jul–Oct; also Mon–Fri during school holidays"
+}
