@@ -98,3 +98,69 @@ test "every season of whole months is said as just that" {
     }
   }
 }
+
+fn any_weekdays(edit rng: random.Rng) -> clauses.Weekdays {
+  if rng.below(2) == 0 { return likely_weekdays(edit rng) }
+  bits = 1 + rng.below(127)
+  weekdays_where(day => ((bits >> day) & 1) == 1)
+}
+
+// Half of these periods are about a year long, so many have a month twice.
+fn any_period(edit rng: random.Rng) -> Period {
+  first = samples.date("2020-01-01").plus_days(rng.below(9000)) else panic("that's before 9999")
+  size = if rng.below(2) == 0 { 364 + rng.below(8) } else { 21 + rng.below(100) }
+  Period.between(first, first.plus_days(size - 1) else panic("that's before 9999"))
+}
+
+// Any weekly pattern in whole months or between any two days, beginning on `from` or later.
+fn any_season(edit rng: random.Rng, from: Int, period: Period) -> Clause? {
+  if from >= period.size() { return none }
+  var first = if rng.below(3) == 0 { from } else { from + rng.below(period.size() - from) }
+  var last = min(first + 6 + rng.below([7, 60, 371][rng.below(3)]), period.size() - 1)
+  if rng.below(3) == 0 {
+    while not period.starts_month(first) { first -= 1 }
+    while not period.ends_month(last) { last += 1 }
+  }
+
+  if first < from or last - first < 6 { return none }
+  Clause { runs: true, weekdays: any_weekdays(edit rng), spans: [Span { first, last }] }
+}
+
+fn is_season(span: Span, days: [Bool], period: Period) -> Bool {
+  (period.starts_month(span.first) and period.ends_month(span.last))
+    or (days[span.first] and days[span.last])
+}
+
+fn any_set(edit rng: random.Rng, name: Str, max_days: Int, period: Period) -> HolidaySet {
+  spans = List.filled_by(1 + rng.below(6), _ => likely_span(edit rng, 1, max_days, period))
+  HolidaySet.of(name, running_days([Clause { runs: true, spans }], period))
+}
+
+test "two seasons, or a season and a holiday set, never score worse than saying just that" {
+  set_time_limit(120s)
+  has_holidays = each(false, true)
+  var rng = random.new(each(1, 2)), tried = 0
+  while tried < 1000 {
+    period = any_period(edit rng)
+    sets = [any_set(edit rng, "fair", 1, period), any_set(edit rng, "school holidays", 40, period)]
+    set = sets[rng.below(2)]
+    earlier = any_season(edit rng, 0, period) else continue
+    later = if has_holidays {
+      Clause { runs: true, weekdays: any_weekdays(edit rng), spans: set.spans, holidays: set.name }
+    } else {
+      any_season(edit rng, earlier.spans[0].last + 1, period) else continue
+    }
+
+    recipe = [earlier, later]
+    days = running_days(recipe, period)
+    if not recipe.all(part => part.holidays is not none or is_season(part.spans[0], days, period)) {
+      continue
+    }
+
+    found = best_wording(days, period, sets)
+    words = wording.text(found, period)
+    expect wording.score(found, period) <= wording.score(recipe, period)
+    expect words != wording.text(recipe.reversed(), period)
+    tried += 1
+  }
+}
