@@ -1,7 +1,8 @@
 # Notes
 
 ## Open questions
-None.
+- Does rule 13 cover two seasons that overlap? "A later season" is taken to begin after the first one ends. Seasons that overlap are tried too, but may not get their shortest wording. That would turn "Runs Mon–Fri; also Saturdays in Jul–Aug" into "Runs Mon–Fri; also Thu–Sat in Jul–Aug".
+- Is a pattern that holds all year a season? It's treated as one, except that the holiday set then has just the weekdays that it adds, or all that the train runs on. So "Runs Sat & Sun; also Wednesdays during school holidays" stays, though "also Wed & Sat" would score 1 less.
 
 ## Rules that must always hold
 1. A footnote, read back with the page's key, gives exactly the dates on which its train runs, even to a reader who never carries weekdays past a comma between dates, unless that comma is inside brackets.
@@ -16,6 +17,7 @@ None.
 10. Every symbol that an edition drops is on its last line, and no symbol on that line is in one of its rows. The last line also keeps the highest symbol so far, while no row has it.
 11. An old page whose changes contradict its rows is refused. README.md says what's compared.
 12. No date in the file's form ends up in a name, except on OLD and as a withdrawn train's.
+13. A train with one weekly pattern in a season, and another in a later season or on one holiday set that may be named, never scores worse than saying just that. README.md says what a season is.
 
 ## Other rules that a user would notice
 - The page is in English.
@@ -35,6 +37,7 @@ None.
 - The key gives the dates of just those holiday sets that a footnote mentions.
 - A month carries its year only if the period has that month twice.
 - Seasons come first in a footnote, then holiday sets, then the remaining exceptions.
+- If saying two seasons only ties with another wording that's found, the other one is used. Of two seasons that overlap, the one that begins first comes first.
 - The plain list of dates names each month once ("Runs 1, 8 May, 2 Jun"), has no exceptions, and wins a tie.
 - An edition drops the symbols that a row of OLD has, and none of its own rows has. The last line lists each once, in symbol order, or says "none". Of those that earlier editions dropped, it has only the highest symbol so far.
 - Only one mistake in OLD is reported, and a mistake in the planners' file comes first. OLD may begin with a byte order mark.

@@ -138,6 +138,12 @@ set, after "daily", in a part without weekdays, or in the key.
 
 A wording scores 1 for each character, brackets included, and 5 for each date, range, weekly pattern or
 holiday set after a "not" or an "also". The lowest score found wins, though a better wording may exist.
+
+Where a train has one weekly pattern in a season, and another in a later season or on one holiday set that
+may be named, its footnote scores no worse than saying just that, as in "Runs Mon–Fri in Jan–Apr; also
+Mon–Thu in Jul–Sep". The earlier season comes first. A season here lasts a week or more, and is whole months
+or goes from one running day to another. NOTES.md has two open questions about what counts as one.
+
 Six thousand likely trains take 4 to 12 seconds, depending on the machine, and trains with random dates
 take a few times as long.
 
@@ -213,4 +219,6 @@ The proofs don't say that a good file is accepted, or that the checks below alwa
 - How good the wordings are. Of 300 trains that are made from a likely recipe, 293 score no worse than
   the recipe's own words, and together they score about a tenth of their plain lists. In the timetable
   year 2027, every weekly pattern is said as just that.
+- That two seasons, or a season and a holiday set, score no worse than saying just that. It's tried on 4,000
+  drawn trains, in periods from three weeks to 53.
 - That the columns line up, and the messages for mistakes.

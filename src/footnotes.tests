@@ -190,6 +190,27 @@ test "two seasons are said as just that, with the earlier one first" {
     == "Runs Sundays 10 Jan–14 Mar; also Mon–Fri 10 May–15 Oct"
 }
 
+test "seasons that overlap are said as two seasons too" {
+  expect footnote(["+12345 2027-06-01..2027-10-31", "+6 2027-07-01..2027-11-30"])
+    == "Runs Mon–Fri in Jun–Oct; also Saturdays in Jul–Nov"
+
+  // "6 Sep" would be shorter, but the weekends only begin on the 11th.
+  expect footnote(["+12345", "+ 2027-09-11..2027-10-24"])
+    == "Runs Mon–Fri; also daily 11 Sep–24 Oct"
+}
+
+test "after a pattern that holds all year, a holiday set has the weekdays it adds, or all of them" {
+  expect footnote(["+67", "+4 {school_holidays}"])
+    == "Runs Sat & Sun; also Thursdays during school holidays"
+  expect footnote(["+135", "+24 {school_holidays}"])
+    == "Runs Mon, Wed & Fri; also Mon–Fri during school holidays"
+}
+
+test "a season comes before a holiday set, even if it's daily" {
+  expect footnote(["+ 2027-06-01..2027-09-30", "+ {public_holidays}"])
+    == "Runs daily in Jun–Sep; also on public holidays"
+}
+
 test "a season and a holiday set are said as just that" {
   period = year_2027()
   name = "school holidays"

@@ -5,6 +5,7 @@ import ./corrections { corrected }
 import ./holidays { HolidaySet, all_name_truly }
 import ./periods { Period }
 import ./seasons { Stake }
+import ./two_seasons
 import ./wording
 
 type Candidate { draft: List<Clause>, score: Int }
@@ -14,7 +15,14 @@ pub fn best_wording(days: [Bool], period: Period, sets: [HolidaySet]) -> List<Cl
   claim describes(result, period, days)
   claim all_name_truly(result, sets)
 
-  corrected(best_draft(days, period, sets), days, period)
+  found = corrected(best_draft(days, period, sets), days, period)
+  var best = scored(two_seasons.in_order(found), days, period)
+  for pair in two_seasons.propose(days, period, sets, to_beat: best.score) {
+    candidate = scored(two_seasons.in_order(pair), days, period)
+    if candidate.score < best.score { best = candidate }
+  }
+
+  corrected(best.draft, days, period)
 }
 
 fn best_draft(days: [Bool], period: Period, sets: [HolidaySet]) -> List<Clause> {

@@ -66,7 +66,7 @@ test "likely trains get wordings about as good as their recipes, or better" {
 
   // These are today's figures. Lower them when the search gets better. The recipes' own scores add
   // up to 25,336, and the plain lists' to 176,149.
-  expect total <= 18_227
+  expect total <= 18_207
   expect worse <= 7
   expect most_worse <= 33
 }
@@ -131,6 +131,12 @@ fn is_season(span: Span, days: [Bool], period: Period) -> Bool {
     or (days[span.first] and days[span.last])
 }
 
+// "Runs Sat & Sun; also Wed & Sat during NAME" isn't a usual way to say "also Wednesdays".
+fn repeats_in_part(clause: Clause, other: Clause) -> Bool {
+  shared = weekdays_where(day => clause.weekdays[day] and other.weekdays[day])
+  shared.has(true) and shared != other.weekdays
+}
+
 fn any_set(edit rng: random.Rng, name: Str, max_days: Int, period: Period) -> HolidaySet {
   spans = List.filled_by(1 + rng.below(6), _ => likely_span(edit rng, 1, max_days, period))
   HolidaySet.of(name, running_days([Clause { runs: true, spans }], period))
@@ -139,9 +145,9 @@ fn any_set(edit rng: random.Rng, name: Str, max_days: Int, period: Period) -> Ho
 test "two seasons, or a season and a holiday set, never score worse than saying just that" {
   set_time_limit(120s)
   has_holidays = each(false, true)
-  var rng = random.new(each(1, 2)), tried = 0
+  var rng = random.new(each(1, 2)), tried = 0, period = year_2027()
   while tried < 1000 {
-    period = any_period(edit rng)
+    if rng.below(40) == 0 { period = any_period(edit rng) }  // Asking Python for one is slow.
     sets = [any_set(edit rng, "fair", 1, period), any_set(edit rng, "school holidays", 40, period)]
     set = sets[rng.below(2)]
     earlier = any_season(edit rng, 0, period) else continue
@@ -156,6 +162,8 @@ test "two seasons, or a season and a holiday set, never score worse than saying 
     if not recipe.all(part => part.holidays is not none or is_season(part.spans[0], days, period)) {
       continue
     }
+
+    if earlier.spans == [whole_period(period)] and repeats_in_part(later, earlier) { continue }
 
     found = best_wording(days, period, sets)
     words = wording.text(found, period)

@@ -97,7 +97,7 @@ fn clause_text(clause: Clause, period: Period) -> Text {
 }
 
 // Writes "daily", "Saturdays", "Sat & Sun", "Mon–Wed & Fri" or "Fri–Mon".
-fn weekdays_text(weekdays: Weekdays) -> Text {
+pub fn weekdays_text(weekdays: Weekdays) -> Text {
   if weekdays == daily { return "daily" }
   first = weekdays.find(true) else panic("a clause has no weekday")
   if weekdays.count(is_on => is_on) == 1 { return weekday_plurals[first] }
@@ -185,7 +185,7 @@ pub fn spans_text(spans: [Span], period: Period) -> Text {
   out
 }
 
-fn date_text(day: Day) -> Text { "{day.date.day} {month_text(day)}" }
+pub fn date_text(day: Day) -> Text { "{day.date.day} {month_text(day)}" }
 
 fn month_text(day: Day) -> Text {
   claim result.bytes == month_name(day.date, day.needs_year)
