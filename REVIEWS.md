@@ -1,5 +1,9 @@
 # Reviews
 
+Each review describes the commit that it names. The bugs in both have since been fixed, and so have the
+roundabout wordings for two seasons and the old page that contradicts its own changes. README.md gives the
+limits that remain.
+
 ## 2027-01-07, second review, of commit 3bce4e2
 
 One more small bug was found. The code hasn't changed since the review below, so its bug and gaps stand.
