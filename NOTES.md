@@ -1,9 +1,5 @@
 # Notes
 
-## Open questions
-- Does rule 13 cover two seasons that overlap? "A later season" is taken to begin after the first one ends. Seasons that overlap are tried too, but may not get their shortest wording. That would turn "Runs Mon–Fri; also Saturdays in Jul–Aug" into "Runs Mon–Fri; also Thu–Sat in Jul–Aug".
-- Is a pattern that holds all year a season? It's treated as one, except that the holiday set then has just the weekdays that it adds, or all that the train runs on. So "Runs Sat & Sun; also Wednesdays during school holidays" stays, though "also Wed & Sat" would score 1 less.
-
 ## Rules that must always hold
 1. A footnote, read back with the page's key, gives exactly the dates on which its train runs, even to a reader who never carries weekdays past a comma between dates, unless that comma is inside brackets.
 2. Trains with the same dates share a symbol, and trains with different dates never do.
@@ -17,7 +13,7 @@
 10. Every symbol that an edition drops is on its last line, and no symbol on that line is in one of its rows. The last line also keeps the highest symbol so far, while no row has it.
 11. An old page whose changes contradict its rows is refused. README.md says what's compared.
 12. No date in the file's form ends up in a name, except on OLD and as a withdrawn train's.
-13. A train with one weekly pattern in a season, and another in a later season or on one holiday set that may be named, never scores worse than saying just that. README.md says what a season is.
+13. A train with one weekly pattern in a season, and another in a later season or on one holiday set that may be named, never scores worse than saying just that. README.md says what a season is. This promise doesn't cover seasons that overlap, which keep today's wordings, such as "Runs Mon–Fri; also Saturdays in Jul–Aug". It has one exception. After a pattern that holds all year, a holiday set has the weekdays that it adds, or all that the train runs on. So "Runs Sat & Sun; also Wednesdays during school holidays" stays, though "also Wed & Sat" would score 1 less.
 
 ## Other rules that a user would notice
 - The page is in English.
@@ -38,7 +34,7 @@
 - A month carries its year only if the period has that month twice.
 - Seasons come first in a footnote, then holiday sets, then the remaining exceptions.
 - If saying two seasons only ties with another wording that's found, the other one is used. Of two seasons that overlap, the one that begins first comes first.
-- The plain list of dates names each month once ("Runs 1, 8 May, 2 Jun"), has no exceptions, and wins a tie.
+- The plain list of dates names each month once ("Runs 1, 8 May, 2 Jun"), has no exceptions, and wins a tie. But in a period of one day, a train that runs gets "Runs daily", even where the plain list ties with it.
 - An edition drops the symbols that a row of OLD has, and none of its own rows has. The last line lists each once, in symbol order, or says "none". Of those that earlier editions dropped, it has only the highest symbol so far.
 - Only one mistake in OLD is reported, and a mistake in the planners' file comes first. OLD may begin with a byte order mark.
 - OLD's columns needn't line up, unless a name looks like the rest of a row. Its key may have a set that no footnote mentions, but none twice. Its symbols that are no longer in use may be in any order, and may include all that earlier editions dropped.

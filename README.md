@@ -142,7 +142,8 @@ holiday set after a "not" or an "also". The lowest score found wins, though a be
 Where a train has one weekly pattern in a season, and another in a later season or on one holiday set that
 may be named, its footnote scores no worse than saying just that, as in "Runs Mon–Fri in Jan–Apr; also
 Mon–Thu in Jul–Sep". The earlier season comes first. A season here lasts a week or more, and is whole months
-or goes from one running day to another. NOTES.md has two open questions about what counts as one.
+or goes from one running day to another. That doesn't cover seasons that overlap, and NOTES.md gives
+its one exception.
 
 Six thousand likely trains take 4 to 12 seconds, depending on the machine, and trains with random dates
 take a few times as long.
