@@ -1,5 +1,5 @@
 import ./clauses { Clause, running_days }
-import ./samples { date, spans, year_2027 }
+import ./samples { DrawnPeriod, spans, year_2027 }
 
 fn printed(name: Str, symbol: Str, dates: Str) -> PrintedTrain {
   period = year_2027()
@@ -50,14 +50,11 @@ fn switching_at(switches: [u16], period: Period) -> PrintedTrain {
 }
 
 test "any gains and losses lead from the old dates to the new, in any period" (
-  start: u16,
-  days_short: u16,
+  drawn: DrawnPeriod,
   old_switches: List<u16>,
   new_switches: List<u16>,
 ) {
-  first = date("2020-01-01").plus_days(start) else panic("that's before the year 9999")
-  last = first.plus_days(370 - Int(days_short) % 371) else panic("that's before the year 9999")
-  period = Period.between(first, last)
+  period = drawn.period()
   was = switching_at(old_switches, period)
   now = switching_at(new_switches, period)
   change = alteration(was, now, period)

@@ -2,7 +2,7 @@ import time { Date }
 import unicode
 import ./periods
 import ./clauses { running_days }
-import ./samples { date, sample_holidays, school_holidays, spans, weekdays, year_2027 }
+import ./samples { DrawnPeriod, sample_holidays, school_holidays, spans, weekdays, year_2027 }
 
 const all_year = "2026-12-13..2027-12-11"
 
@@ -152,9 +152,9 @@ const calendar_sample = """
   januari februari maart mrt mei juni juli augustus okt
   """
 
-data DrawnName { first: u8, more: [u8?; 2], joiner: u8, letter_case: u8 }
+data CalendarName { first: u8, more: [u8?; 2], joiner: u8, letter_case: u8 }
 
-fn DrawnName.text(self) -> Text {
+fn CalendarName.text(self) -> Text {
   words = calendar_sample.words().list()
   joiners = [" ", "\u{a0}", "-", "–", "/", ", ", " & ", " and ", " to ", " in ", " en ", " t/m "]
   picks = [@first] + @more.filter_map(pick => pick)
@@ -167,13 +167,12 @@ fn DrawnName.text(self) -> Text {
 }
 
 test "a set is named only if its name says more than which days, in any period" (
-  name: DrawnName,
+  name: CalendarName,
   start: u16,
   days_short: u8,
 ) {
-  first = date("2020-01-01").plus_days(start) else panic("that's before the year 9999")
-  last = first.plus_days(370 - Int(days_short) / 2) else panic("that's before the year 9999")
-  period = Period.between(first, last)
+  // The period has to be long enough for a name to be shorter than its dates.
+  period = DrawnPeriod { start, days_short: days_short / 2 }.period()
   days = List.filled_by(period.size(), at => at % 11 == 0)
   expect write(days, period, [HolidaySet.of(name.text(), days)]) == write(days, period, [])
 

@@ -173,14 +173,14 @@ const name_pieces: List<Text> = [
 
 const stand_in = "␣␣"  // For two spaces in a row.
 
-data DrawnName { pieces: [u8?; 3], rest: Text? }
+data AwkwardName { pieces: [u8?; 3], rest: Text? }
 
-fn DrawnName.text(self) -> Text {
+fn AwkwardName.text(self) -> Text {
   @pieces.filter_map(pick => name_pieces[Int(try pick) % name_pieces.size]).join("")
     + (@rest else "")
 }
 
-test "a printed page reads back, whatever its names" (set: DrawnName, trains: [DrawnName?; 3]) {
+test "a printed page reads back, whatever its names" (set: AwkwardName, trains: [AwkwardName?; 3]) {
   dates = [
     "2027-01-05 2027-02-10 2027-03-11 2027-04-07 2027-05-03 2027-06-08 2027-07-09 2027-08-05 2027-09-01",
     "2027-05-05",

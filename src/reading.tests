@@ -1,5 +1,4 @@
-import ./clauses { weekdays_where }
-import ./samples { date, dates_of, sample_holidays, year_2027 }
+import ./samples { DrawnPeriod, dates_of, sample_holidays, weekdays_from_bits, year_2027 }
 
 fn dates_in(footnote: Str) -> Text? {
   period = year_2027()
@@ -66,13 +65,10 @@ fn SampleSpan.inside(self, period: Period) -> Span {
 }
 
 test "any clauses read back as the days that they mean" (
-  start: u16,
-  days_short: u16,
+  drawn: DrawnPeriod,
   samples: List<SampleClause>,
 ) {
-  first = date("2020-01-01").plus_days(start) else panic("that's before the year 9999")
-  last = first.plus_days(370 - Int(days_short) % 371) else panic("that's before the year 9999")
-  period = Period.between(first, last)
+  period = drawn.period()
   clauses = samples.filter(sample => sample.weekdays.has(true)).map(sample => Clause {
     runs: sample.runs,
     weekdays: sample.weekdays,
@@ -85,7 +81,7 @@ test "any clauses read back as the days that they mean" (
 test "every choice of weekdays reads back" {
   period = year_2027()
   for bits in 1..128 {
-    weekdays = weekdays_where(day => ((bits >> day) & 1) == 1)
+    weekdays = weekdays_from_bits(bits)
     clauses = [Clause { runs: true, weekdays, spans: [whole_period(period)] }]
     expect read(wording.text(clauses, period), period, []) == running_days(clauses, period)
   }

@@ -9,6 +9,23 @@ pub fn date(text: Str) -> Date { Date.parse(text) else panic("a test's date is w
 // The timetable year 2027, which starts on a Sunday and has two Decembers.
 pub fn year_2027() -> Period { Period.between(date("2026-12-13"), date("2027-12-11")) }
 
+pub fn shifted(from: Date, days: Int) -> Date {
+  from.plus_days(days) else panic("that's before the year 9999")
+}
+
+// Any period from one day to 53 weeks, in 2020 or later. Small numbers give the longest.
+pub data DrawnPeriod { start: u16, days_short: u16 }
+
+pub fn DrawnPeriod.dates(self) -> List<Date> {
+  first = shifted(date("2020-01-01"), @start)
+  first.through(shifted(first, 370 - Int(@days_short) % 371))
+}
+
+pub fn DrawnPeriod.period(self) -> Period {
+  dates = @dates()
+  Period.between(dates[0], dates[dates.size - 1])
+}
+
 // Reads "2027-05-05" or "2027-05-05..2027-05-09".
 pub fn span(period: Period, text: Str) -> Span {
   (first, last) = text.cut_text("..")
@@ -35,6 +52,11 @@ pub fn sample_holidays(period: Period) -> List<HolidaySet> {
 // Reads "12345" as Monday to Friday.
 pub fn weekdays(digits: Str) -> Weekdays {
   weekdays_where(weekday => digits.contains("{weekday + 1}"))
+}
+
+// Monday is the lowest bit, so 1 to 127 give every weekly pattern.
+pub fn weekdays_from_bits(bits: Int) -> Weekdays {
+  weekdays_where(weekday => ((bits >> weekday) & 1) == 1)
 }
 
 pub fn dates_of(period: Period, days: DaySet) -> Text {

@@ -1,7 +1,7 @@
 // How good the wordings are. No rule says that the best one is found, so these tests make up trains
 // from a recipe, as a planner would, and hold what's found against the recipe's own words.
 import random
-import ./samples { sample_holidays, weekdays, year_2027 }
+import ./samples { DrawnPeriod, sample_holidays, weekdays, weekdays_from_bits, year_2027 }
 
 fn likely_weekdays(edit rng: random.Rng) -> clauses.Weekdays {
   usual: List<Text> = ["1234567", "12345", "123456", "67", "6", "7", "135", "567", "1234"]
@@ -77,7 +77,7 @@ test "every weekly pattern is said as just that" {
   for bits in 1..128 {
     pattern = Clause {
       runs: true,
-      weekdays: weekdays_where(day => ((bits >> day) & 1) == 1),
+      weekdays: weekdays_from_bits(bits),
       spans: [whole_period(period)],
     }
 
@@ -101,15 +101,14 @@ test "every season of whole months is said as just that" {
 
 fn any_weekdays(edit rng: random.Rng) -> clauses.Weekdays {
   if rng.below(2) == 0 { return likely_weekdays(edit rng) }
-  bits = 1 + rng.below(127)
-  weekdays_where(day => ((bits >> day) & 1) == 1)
+  weekdays_from_bits(1 + rng.below(127))
 }
 
 // Half of these periods are about a year long, so many have a month twice.
 fn any_period(edit rng: random.Rng) -> Period {
-  first = samples.date("2020-01-01").plus_days(rng.below(9000)) else panic("that's before 9999")
+  start = u16(rng.below(9000))
   size = if rng.below(2) == 0 { 364 + rng.below(8) } else { 21 + rng.below(100) }
-  Period.between(first, first.plus_days(size - 1) else panic("that's before 9999"))
+  DrawnPeriod { start, days_short: u16(371 - size) }.period()
 }
 
 // Any weekly pattern in whole months or between any two days, beginning on `from` or later.

@@ -1,4 +1,4 @@
-import ./samples { date, dates_of, spans }
+import ./samples { DrawnPeriod, dates_of, shifted, spans }
 
 const period_line = "period: 2026-12-13..2027-12-11\n"
 
@@ -159,16 +159,7 @@ table NameStem   | text: Str {
 
 data DrawnRange { gap: Gap, start: u16, extra_days: u8? }
 data DrawnEntry { is_train: Bool, stem: NameStem, ranges: List<DrawnRange> }
-data DrawnFile { start: u16, days_short: u16, entries: List<DrawnEntry>, ends_line: Bool }
-
-fn DrawnFile.dates(self) -> List<Date> {
-  first = shifted(date("2020-01-01"), @start)
-  first.through(shifted(first, 370 - Int(@days_short) % 371))
-}
-
-fn shifted(from: Date, days: Int) -> Date {
-  from.plus_days(days) else panic("that's before the year 9999")
-}
+data DrawnFile { period: DrawnPeriod, entries: List<DrawnEntry>, ends_line: Bool }
 
 // A train's ranges stay in the period. A holiday set's may stick out at either end.
 fn DrawnEntry.dates_in(self, range: DrawnRange, period: [Date]) -> List<Date> {
@@ -180,7 +171,7 @@ fn DrawnEntry.dates_in(self, range: DrawnRange, period: [Date]) -> List<Date> {
 }
 
 fn DrawnFile.text(self) -> Text {
-  period = @dates()
+  period = @period.dates()
   var text = "period: {period[0]}..{period[period.size - 1]}"
   for index, entry in @entries {
     text.add("\n{if entry.is_train { "train" } else { "holidays" }} {entry.stem.text} {index}:")
@@ -195,7 +186,7 @@ fn DrawnFile.text(self) -> Text {
 }
 
 test "each train and holiday set gets just the dates that were written for it" (file: DrawnFile) {
-  period = file.dates()
+  period = file.period.dates()
   var trains = List<Train>(), sets = List<Train>()
   for index, entry in file.entries {
     written = Set.of(entry.ranges.flat_map(range => entry.dates_in(range, period)))
@@ -222,7 +213,7 @@ test "one date outside the period gets the file refused, wherever it's written" 
   later_gap: Gap,
   distance: u8,
 ) {
-  period = file.dates()
+  period = file.period.dates()
   early = shifted(period[0], -1 - Int(distance))
   late = shifted(period[period.size - 1], 1 + Int(distance))
   (written, stray) = each(
