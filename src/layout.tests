@@ -1,19 +1,20 @@
 import ./changes { Alteration }
 import ./editions { Edition }
 import ./footnotes { Footnote }
+import ./sample_pages { above_key }
 import ./samples { year_2027 }
 
 fn row(train: Str, symbol: Str) -> Row {
   Row { train, symbol, footnote: Footnote { clauses: [], text: "Does not run" } }
 }
 
-fn first_edition(rows: [Row]) -> Page {
+fn page_with(rows: [Row]) -> Page {
   Page { period: year_2027(), rows, key: [], edition: Edition.blank().next([]), changes: none }
 }
 
 test "the columns line up, whatever the width of a name or a symbol" {
   rows: List<Row> = [row("Liège", "A"), row("東京", "AA"), row("7", "B")]
-  expect lines(first_edition(rows))[..4].join("\n") == """
+  expect lines(page_with(rows))[..4].join("\n") == """
     Liège  A   Does not run
     東京   AA  Does not run
     7      B   Does not run
@@ -22,16 +23,15 @@ test "the columns line up, whatever the width of a name or a symbol" {
 }
 
 test "a page with no trains still says when it's valid" {
-  expect lines(first_edition([])).join("\n") == """
+  expect lines(page_with([])).join("\n") == """
 
-    Valid 13 Dec 2026–11 Dec 2027. Ranges include both ends.
-    Where two parts of a footnote disagree, the later one holds.
+    {above_key}
     """
 }
 
 fn tenth_edition(all_changes: [Change], retired: [Text]) -> Text {
   edition = Edition { number: big.Integer.from_int(10), trains: [], retired }
-  lines(Page { ..first_edition([]), edition, changes: copy all_changes }).join("\n")
+  lines(Page { ..page_with([]), edition, changes: copy all_changes }).join("\n")
 }
 
 test "a later edition has its number, and ends with its changes" {
@@ -46,8 +46,7 @@ test "a later edition has its number, and ends with its changes" {
 
   expect tenth_edition(all_changes, ["B", "C"]) == """
 
-    Edition 10. Valid 13 Dec 2026–11 Dec 2027. Ranges include both ends.
-    Where two parts of a footnote disagree, the later one holds.
+    Edition 10. {above_key}
 
     Changes since edition 9:
     1: new, D

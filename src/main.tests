@@ -1,5 +1,7 @@
 // These tests run the real main on a simulated machine.
 import server/scenarios { CommandResult, run_command, start_command }
+import ./sample_pages { above_key, first_edition, how_to_read, new_dates, second_edition }
+import ./samples { period_line }
 
 const trains = """
   period: 2026-12-13..2027-12-11
@@ -13,8 +15,7 @@ const page = """
   88       B  Does not run
   7        A  Runs 5 May, 2 Jun
 
-  Valid 13 Dec 2026–11 Dec 2027. Ranges include both ends.
-  Where two parts of a footnote disagree, the later one holds.
+  {above_key}
 
   """
 
@@ -46,7 +47,7 @@ test "the key has the holiday sets that are mentioned, and no others" with scena
     1  A  Runs daily during half term
 
     Valid 1 Jan 2027–31 Dec 2027. Ranges include both ends.
-    Where two parts of a footnote disagree, the later one holds.
+    {how_to_read}
     half term: 20–28 Feb, 24 Apr–9 May, 16–24 Oct
 
     """
@@ -114,8 +115,7 @@ test "remarks with no colon, and a train that's all commented out, are passed ov
     1  A  Runs 1 Jan, 3 Jul
     3  B  Runs 1 Jan
 
-    Valid 13 Dec 2026–11 Dec 2027. Ranges include both ends.
-    Where two parts of a footnote disagree, the later one holds.
+    {above_key}
 
     """
 
@@ -131,39 +131,6 @@ test "a reader that goes away ends the tool with 141" with scenarios {
     expect process.wait_for_exit(1m) == 141
   })
 }
-
-const first_edition = """
-  IC 1521   A  Runs daily
-  IC 1523   B  Runs daily; not 5 May
-  SPR 5412  C  Runs 27 Apr
-
-  Valid 13 Dec 2026–11 Dec 2027. Ranges include both ends.
-  Where two parts of a footnote disagree, the later one holds.
-
-  """
-
-const new_dates = """
-  period: 2026-12-13..2027-12-11
-  train Extra 28001: 2027-07-03 2027-07-10
-  train IC 1521: 2026-12-13..2027-12-11
-  train IC 1523: 2026-12-13..2027-06-11 2027-06-14..2027-12-11
-  """
-
-const second_edition = """
-  Extra 28001  D  Runs 3, 10 Jul
-  IC 1521      A  Runs daily
-  IC 1523      E  Runs daily; not 12–13 Jun
-
-  Edition 2. Valid 13 Dec 2026–11 Dec 2027. Ranges include both ends.
-  Where two parts of a footnote disagree, the later one holds.
-
-  Changes since edition 1:
-  Extra 28001: new, D
-  IC 1523: B is now E; gains 5 May; loses 12–13 Jun
-  SPR 5412: withdrawn, was C
-  Symbols no longer in use: B, C
-
-  """
 
 fn run_after(previous: [u8], input: Str) -> CommandResult {
   scenarios.write_file("old.txt", previous)
@@ -185,8 +152,7 @@ test "a symbol goes with its dates, whichever train has them" with scenarios {
     3  C  Does not run
     4  D  Runs 3 Mar
 
-    Valid 13 Dec 2026–11 Dec 2027. Ranges include both ends.
-    Where two parts of a footnote disagree, the later one holds.
+    {above_key}
 
     """
 
@@ -206,8 +172,7 @@ test "a symbol goes with its dates, whichever train has them" with scenarios {
     5  D  Runs 3 Mar
     6  E  Runs daily in Feb–Mar
 
-    Edition 2. Valid 13 Dec 2026–11 Dec 2027. Ranges include both ends.
-    Where two parts of a footnote disagree, the later one holds.
+    Edition 2. {above_key}
 
     Changes since edition 1:
     1: A is now B; loses in Dec 2026, from 2 Jan
@@ -230,8 +195,7 @@ test "an old symbol is read with the old key, whatever the holiday sets are now"
     1  A  Runs daily; not during school holidays
     2  A  Runs daily; not during school holidays
 
-    Valid 13 Dec 2026–11 Dec 2027. Ranges include both ends.
-    Where two parts of a footnote disagree, the later one holds.
+    {above_key}
     school holidays: 20–28 Feb, 24 Apr–2 May, 17 Jul–29 Aug, 16–24 Oct
 
     """
@@ -247,8 +211,7 @@ test "an old symbol is read with the old key, whatever the holiday sets are now"
     1  B  Runs daily; not during school holidays
     2  A  Runs daily; not during school holidays; also 4 Jun
 
-    Edition 2. Valid 13 Dec 2026–11 Dec 2027. Ranges include both ends.
-    Where two parts of a footnote disagree, the later one holds.
+    Edition 2. {above_key}
     school holidays: 20–28 Feb, 24 Apr–2 May, 4 Jun, 17 Jul–29 Aug, 16–24 Oct
 
     Changes since edition 1:
@@ -267,8 +230,7 @@ test "new symbols go on after those that are no longer in use" with scenarios {
     1  A  Runs 1 Mar
     3  C  Runs 3 Mar
 
-    Edition 3. Valid 13 Dec 2026–11 Dec 2027. Ranges include both ends.
-    Where two parts of a footnote disagree, the later one holds.
+    Edition 3. {above_key}
 
     Changes since edition 2:
     No train has changed.
@@ -286,8 +248,7 @@ test "new symbols go on after those that are no longer in use" with scenarios {
     26  AA  Runs 26 Mar
     1   A   Runs 1 Mar
 
-    Edition 4. Valid 13 Dec 2026–11 Dec 2027. Ranges include both ends.
-    Where two parts of a footnote disagree, the later one holds.
+    Edition 4. {above_key}
 
     Changes since edition 3:
     26: new, AA
@@ -312,8 +273,7 @@ test "the last line leaves off what earlier editions dropped" with scenarios {
     IC 1521  A  Runs daily
     IC 1523  E  Runs daily; not 12–13 Jun
 
-    Edition 3. Valid 13 Dec 2026–11 Dec 2027. Ranges include both ends.
-    Where two parts of a footnote disagree, the later one holds.
+    Edition 3. {above_key}
 
     Changes since edition 2:
     Extra 28001: withdrawn, was D
@@ -339,8 +299,7 @@ test "the last line says none if this edition drops nothing" with scenarios {
     IC 1521      A  Runs daily
     IC 1523      E  Runs daily; not 12–13 Jun
 
-    Edition 3. Valid 13 Dec 2026–11 Dec 2027. Ranges include both ends.
-    Where two parts of a footnote disagree, the later one holds.
+    Edition 3. {above_key}
 
     Changes since edition 2:
     No train has changed.
@@ -368,8 +327,7 @@ test "a symbol is dropped when its last train gets other dates" with scenarios {
     IC 1523      A  Runs daily
     SPR 5414     F  Runs 28 Apr
 
-    Edition 3. Valid 13 Dec 2026–11 Dec 2027. Ranges include both ends.
-    Where two parts of a footnote disagree, the later one holds.
+    Edition 3. {above_key}
 
     Changes since edition 2:
     IC 1523: E is now A; gains 12–13 Jun
@@ -391,8 +349,7 @@ test "a symbol that moves isn't dropped, and one that was shared is listed once"
     4  D  Runs 4 Mar
     5  E  Runs 5 Mar
 
-    Edition 2. Valid 13 Dec 2026–11 Dec 2027. Ranges include both ends.
-    Where two parts of a footnote disagree, the later one holds.
+    Edition 2. {above_key}
 
     Changes since edition 1:
     6: withdrawn, was B
@@ -412,8 +369,7 @@ test "a symbol that moves isn't dropped, and one that was shared is listed once"
     5  E  Runs 5 Mar
     7  A  Runs 1 Mar
 
-    Edition 3. Valid 13 Dec 2026–11 Dec 2027. Ranges include both ends.
-    Where two parts of a footnote disagree, the later one holds.
+    Edition 3. {above_key}
 
     Changes since edition 2:
     1: A is now D; gains 4 Mar; loses 1 Mar
@@ -437,8 +393,7 @@ test "dropped symbols are in symbol order" with scenarios {
     28  AB  Runs 28 Mar
     1   A   Runs 1 Mar
 
-    Edition 6. Valid 13 Dec 2026–11 Dec 2027. Ranges include both ends.
-    Where two parts of a footnote disagree, the later one holds.
+    Edition 6. {above_key}
 
     Changes since edition 5:
     No train has changed.
@@ -454,8 +409,7 @@ test "dropped symbols are in symbol order" with scenarios {
   stdout = """
     28  AB  Runs 28 Mar
 
-    Edition 7. Valid 13 Dec 2026–11 Dec 2027. Ranges include both ends.
-    Where two parts of a footnote disagree, the later one holds.
+    Edition 7. {above_key}
 
     Changes since edition 6:
     27: withdrawn, was AA
@@ -471,7 +425,7 @@ test "dropped symbols are in symbol order" with scenarios {
 }
 
 test "the highest symbol stays on the last line until there's a higher one" with scenarios {
-  one = "period: 2026-12-13..2027-12-11\ntrain 1: 2027-03-01\n"
+  one = "{period_line}train 1: 2027-03-01\n"
   three = one + "train 2: 2027-03-02\ntrain 3: 2027-03-03\n"
   with_tool(() => {
     var latest = run_command("", input: three).stdout
@@ -500,8 +454,7 @@ test "another order, case or line end isn't a change" with scenarios {
     IC 1523   B  Runs daily; not 5 May
     IC 1521   A  Runs daily
 
-    Edition 2. Valid 13 Dec 2026–11 Dec 2027. Ranges include both ends.
-    Where two parts of a footnote disagree, the later one holds.
+    Edition 2. {above_key}
 
     Changes since edition 1:
     No train has changed.
@@ -531,8 +484,7 @@ test "two spaces in a row are a mistake in a holiday set's name, but not in a tr
   stdout = """
     IC  1521  A  Runs daily
 
-    Valid 13 Dec 2026–11 Dec 2027. Ranges include both ends.
-    Where two parts of a footnote disagree, the later one holds.
+    {above_key}
 
     """
 
@@ -566,8 +518,7 @@ test "a previous page whose changes contradict its rows is refused" with scenari
   start = """
     1  A  Runs 1 Mar
 
-    Edition 2. Valid 13 Dec 2026–11 Dec 2027. Ranges include both ends.
-    Where two parts of a footnote disagree, the later one holds.
+    Edition 2. {above_key}
 
     Changes since edition 1:
 
@@ -575,7 +526,7 @@ test "a previous page whose changes contradict its rows is refused" with scenari
 
   lost_row = start + "2: new, B\nSymbols no longer in use: none\n"
   lost_symbol = start + "2: withdrawn, was B\n3: withdrawn, was C\nSymbols no longer in use: B\n"
-  input = "period: 2026-12-13..2027-12-11\ntrain 1: 2027-03-01\ntrain 3: 2027-07-07\n"
+  input = "{period_line}train 1: 2027-03-01\ntrain 3: 2027-07-07\n"
   with_tool(() => {
     expect run_after(lost_row, input) == refusal(1, "old.txt: line 7: \"2\" has no row")
     expect run_after(lost_symbol, input)
@@ -587,7 +538,7 @@ test "a remark right after a heading's colon doesn't pass for a time" with scena
   heading = "{each("train", "holidays")} 1521:52 weeks except"
   message = "there's a second \":\", and a name can only have one in a time such as 08:15"
   with_tool(() => {
-    expect run_command("", input: "period: 2026-12-13..2027-12-11\n{heading}: 2027-01-05\n")
+    expect run_command("", input: "{period_line}{heading}: 2027-01-05\n")
       == refusal(1, "line 2: {message}")
   })
 }
@@ -610,8 +561,7 @@ test "a previous page may have names that the planners' file can't have any more
     1521:52 weeks except  A  Runs on fair 2027-03-01
     Extra 2027-04-27      B  Runs 27 Apr
 
-    Edition 2. Valid 13 Dec 2026–11 Dec 2027. Ranges include both ends.
-    Where two parts of a footnote disagree, the later one holds.
+    Edition 2. {above_key}
     fair 2027-03-01: 1 Mar
 
     Changes since edition 1:
@@ -621,12 +571,11 @@ test "a previous page may have names that the planners' file can't have any more
 
     """
 
-  input = "period: 2026-12-13..2027-12-11\ntrain Extra 27 Apr: 2027-04-27\n"
+  input = "{period_line}train Extra 27 Apr: 2027-04-27\n"
   stdout = """
     Extra 27 Apr  B  Runs 27 Apr
 
-    Edition 3. Valid 13 Dec 2026–11 Dec 2027. Ranges include both ends.
-    Where two parts of a footnote disagree, the later one holds.
+    Edition 3. {above_key}
 
     Changes since edition 2:
     Extra 27 Apr: new, B
@@ -658,8 +607,7 @@ test "a holiday set called \"weekeinden\" or \"Mo-Fr\" gets its dates" with scen
     N 25:10  B  Runs 9 Feb, 14 Apr, 23 Sep
     1521     C  Runs on kermis
 
-    Valid 13 Dec 2026–11 Dec 2027. Ranges include both ends.
-    Where two parts of a footnote disagree, the later one holds.
+    {above_key}
     kermis: 20 Jan, 8 Jul, 16 Nov
 
     """

@@ -1,11 +1,7 @@
 import ./report
-import ./samples { dates_of, year_2027 }
+import ./sample_pages { above_key, how_to_read, page_of, validity }
+import ./samples { dates_of, period_line, year_2027 }
 import ./timetables { Timetable }
-
-const how_to_read = "Where two parts of a footnote disagree, the later one holds.\n"
-const valid = "Valid 13 Dec 2026–11 Dec 2027. Ranges include both ends.\n"
-
-fn first_edition(rows: Str, key: Str = "") -> Text { "{rows}\n{valid}{how_to_read}{key}" }
 
 // Each train with its symbol and dates, or why the page is refused.
 fn outcome(page: [u8]) -> Text {
@@ -35,13 +31,12 @@ const sample_changes = """
   """
 
 fn third_edition(changes: Str = sample_changes, retired: Str = "D, E, AA") -> Text {
-  "{sample_rows}\nEdition 3. {valid}{how_to_read}{sample_key}\n"
+  "{sample_rows}\nEdition 3. {above_key}\n{sample_key}\n"
     + "Changes since edition 2:\n{changes}Symbols no longer in use: {retired}\n"
 }
 
 test "a page is read with its own key, whatever its line ends" {
-  page =
-    each("", "\u{feff}") + first_edition(sample_rows, sample_key).replace("\n", each("\n", "\r\n"))
+  page = each("", "\u{feff}") + page_of(sample_rows, sample_key).replace("\n", each("\n", "\r\n"))
   expect outcome(page) == """
     IC 1521|A|2027-05-05
     the 08:15|B|2027-01-01 2027-07-03 2027-07-10
@@ -51,14 +46,13 @@ test "a page is read with its own key, whatever its line ends" {
 }
 
 test "a page may have no trains, or columns that don't line up" {
-  expect outcome(first_edition("")) == ""
-  expect outcome(first_edition("1  A  Runs 1 Jan\nIC  22    AB  Does not run\n"))
+  expect outcome(page_of("")) == ""
+  expect outcome(page_of("1  A  Runs 1 Jan\nIC  22    AB  Does not run\n"))
     == "1|A|2027-01-01\nIC  22|AB|"
 }
 
 test "a page that's cut short anywhere is refused" {
-  page =
-    each(first_edition(sample_rows, sample_key), third_edition()).replace("\n", each("\n", "\r\n"))
+  page = each(page_of(sample_rows, sample_key), third_edition()).replace("\n", each("\n", "\r\n"))
   for size in 0..page.size {
     expect parse(page.bytes[..size], year_2027()) fails Mistake { .. }
   }
@@ -68,20 +62,19 @@ test "a page that's cut short anywhere is refused" {
 }
 
 test "a page for another period is refused" {
-  expect outcome(first_edition("").replace("11 Dec", "10 Dec"))
-    == "line 2: the page is for another period: expected \"{valid.trim()}\""
+  expect outcome(page_of("").replace("11 Dec", "10 Dec"))
+    == "line 2: the page is for another period: expected \"{validity}\""
 }
 
 test "what isn't a page is refused" {
-  expect outcome("period: 2026-12-13..2027-12-11\ntrain 1:\n") == "line 2: {cut_short}"
-  expect outcome("Dear editor,\n\nHere it is.\n") == "line 3: expected \"{valid.trim()}\""
-  expect outcome("\n{valid}fair: 1 Jan\n") == "line 3: expected \"{how_to_read.trim()}\""
-  expect outcome(first_edition("") + first_edition(""))
-    == "line 4: expected the page to end after its key"
+  expect outcome("{period_line}train 1:\n") == "line 2: {cut_short}"
+  expect outcome("Dear editor,\n\nHere it is.\n") == "line 3: expected \"{validity}\""
+  expect outcome("\n{validity}\nfair: 1 Jan\n") == "line 3: expected \"{how_to_read}\""
+  expect outcome(page_of("") + page_of("")) == "line 4: expected the page to end after its key"
 
-  expect outcome(concat(["caf", [0xe9], first_edition("  A  Runs daily\n")]))
+  expect outcome(concat(["caf", [0xe9], page_of("  A  Runs daily\n")]))
     == "line 1: the line isn't UTF-8"
-  expect outcome(first_edition("1{each("\r", "\t", "\u{1b}", "\u{2028}")}2  A  Runs daily\n"))
+  expect outcome(page_of("1{each("\r", "\t", "\u{1b}", "\u{2028}")}2  A  Runs daily\n"))
     == "line 1: the line has a character that can't be printed"
 }
 
@@ -95,35 +88,32 @@ test "a row needs a name, a symbol and a footnote that the page's key explains" 
     "A  Runs daily",
     "1  A",
   )
-  expect outcome(first_edition("{row}\n"))
-    == "line 1: expected a train, its symbol and its footnote"
+  expect outcome(page_of("{row}\n")) == "line 1: expected a train, its symbol and its footnote"
 
   footnote = each("Runs on public holidays", "Runs 29 Feb", "Runs sometimes")
-  expect outcome(first_edition("1  A  Runs daily\n2  B  {footnote}\n"))
+  expect outcome(page_of("1  A  Runs daily\n2  B  {footnote}\n"))
     == "line 2: the footnote can't be read with the page's key"
 }
 
 test "the key needs each set's name once, and its dates" {
-  expect outcome(first_edition("", each("fair\n", "fair: \n", ": 1 Jan\n", "fair: 1 Dec\n")))
+  expect outcome(page_of("", each("fair\n", "fair: \n", ": 1 Jan\n", "fair: 1 Dec\n")))
     == "line 4: expected a holiday set and its dates"
-  expect outcome(first_edition("", "fair: 1 Jan\nFair: 2 Jan\n"))
-    == "line 5: \"Fair\" is listed twice"
+  expect outcome(page_of("", "fair: 1 Jan\nFair: 2 Jan\n")) == "line 5: \"Fair\" is listed twice"
 }
 
 test "a page that disagrees with itself is refused" {
-  expect outcome(first_edition("IC 1  A  Runs daily\nic\u{a0}1  A  Runs daily\n"))
+  expect outcome(page_of("IC 1  A  Runs daily\nic\u{a0}1  A  Runs daily\n"))
     == "line 2: \"ic\u{a0}1\" is also on line 1"
-  expect outcome(first_edition("1  A  Runs daily\n2  B  Runs 1 Jan\n3  B  Runs 2 Jan\n"))
+  expect outcome(page_of("1  A  Runs daily\n2  B  Runs 1 Jan\n3  B  Runs 2 Jan\n"))
     == "line 3: B stands for other dates on line 2"
-  expect outcome(first_edition("1  A  Runs 1, 2 Jan\n2  B  Runs 1–2 Jan\n"))
+  expect outcome(page_of("1  A  Runs 1, 2 Jan\n2  B  Runs 1–2 Jan\n"))
     == "line 2: the same dates have another symbol on line 1"
 }
 
 test "a name that looks like the rest of a row ends where the columns and the key say" {
   key = "x  B  Runs 1 Jan: 3 Jul\n"
-  expect outcome(first_edition("1  A  Runs 2 Jan  A  Runs 1 Jan\n"))
-    == "1  A  Runs 2 Jan|A|2027-01-01"
-  expect outcome(first_edition("1  A  Runs on x  B  Runs 1 Jan\n", key)) == "1|A|2027-07-03"
+  expect outcome(page_of("1  A  Runs 2 Jan  A  Runs 1 Jan\n")) == "1  A  Runs 2 Jan|A|2027-01-01"
+  expect outcome(page_of("1  A  Runs on x  B  Runs 1 Jan\n", key)) == "1|A|2027-07-03"
 
   rows = """
     1  A  Runs on x  B  Runs 1 Jan
@@ -131,12 +121,12 @@ test "a name that looks like the rest of a row ends where the columns and the ke
 
     """
 
-  expect outcome(first_edition(rows, key)) == "1  A  Runs on x|B|2027-01-01\n東京|A|2027-07-03"
-  expect outcome(first_edition(rows)) == "line 2: the footnote can't be read with the page's key"
+  expect outcome(page_of(rows, key)) == "1  A  Runs on x|B|2027-01-01\n東京|A|2027-07-03"
+  expect outcome(page_of(rows)) == "line 2: the footnote can't be read with the page's key"
 }
 
 test "a page isn't taken for another when the key to such a name is cut off" {
-  expect outcome(first_edition("1  A  Runs on x  B  Runs 1 Jan\n"))
+  expect outcome(page_of("1  A  Runs on x  B  Runs 1 Jan\n"))
     == "line 1: it isn't clear where the train's name ends"
 }
 
@@ -149,7 +139,7 @@ test "a page that can be read in two ways is refused" {
     """
 
   key = "x  A  Runs daily: 1–3 Jul\ny  B  Runs daily: 3–5 Jul\n"
-  expect outcome(first_edition(rows, key)) == "line 1: it isn't clear where the train's name ends"
+  expect outcome(page_of(rows, key)) == "line 1: it isn't clear where the train's name ends"
 }
 
 const name_pieces: List<Text> = [
@@ -188,7 +178,7 @@ test "a printed page reads back, whatever its names" (set: AwkwardName, trains: 
   ]
 
   set_name = set.text().replace("  ", stand_in)
-  var file = "period: 2026-12-13..2027-12-11\nholidays x{set_name}: {dates[0]}\n"
+  var file = "{period_line}holidays x{set_name}: {dates[0]}\n"
   for at, train in trains {
     if train is some(name) { file.add("train {name.text()}{at}: {dates[at]}\n") }
   }
@@ -209,7 +199,7 @@ test "a printed page reads back, whatever its names" (set: AwkwardName, trains: 
   expect edition.trains.map(train => train.symbol) == page.rows.map(row => row.symbol)
 
   // The names are in the lines about changes too, as new trains and then as withdrawn ones.
-  var previous = parse(first_edition(""), timetable.period)
+  var previous = parse(page_of(""), timetable.period)
   for next in [timetable, Timetable { ..timetable, trains: [] }] {
     later = report.page(next, previous)
     previous = parse(layout.lines(later).join("\n") + "\n", timetable.period)
@@ -219,7 +209,7 @@ test "a printed page reads back, whatever its names" (set: AwkwardName, trains: 
 
 test "a later edition has its number and its symbols that are no longer in use" {
   period = year_2027()
-  first = parse(first_edition(sample_rows, sample_key), period)
+  first = parse(page_of(sample_rows, sample_key), period)
   expect first.number.to_int() == 1 and first.retired.is_empty()
 
   third = Edition { ..first, number: big.Integer.from_int(3), retired: ["D", "E", "AA"] }
@@ -242,7 +232,7 @@ test "a later edition needs the right numbers and period" {
   expect outcome(third_edition().replace("Edition 3. ", ""))
     == "line 9: expected the page to end after its key"
   expect outcome(third_edition().replace("13 Dec", "14 Dec"))
-    == "line 6: the page is for another period: expected \"{valid.trim()}\""
+    == "line 6: the page is for another period: expected \"{validity}\""
 }
 
 test "a later edition's changes have to be well formed" {
@@ -335,7 +325,7 @@ test "a page is refused at the first change that its rows don't bear out, and on
     top.add("t{number}  {dates.symbol()}  {footnote}\n")
   }
 
-  top.add("\nEdition 2. {valid}{how_to_read}\nChanges since edition 1:\n")
+  top.add("\nEdition 2. {above_key}\n\nChanges since edition 1:\n")
   last = "{layout.retired_label}{if in_rows.has(dropped) { "none" } else { dropped.symbol() }}\n"
 
   // Each change is tried below those that were right.
@@ -358,7 +348,7 @@ test "each edition serves as the old page, but not without the row of a new or c
 ) {
   var previous: Edition? = none
   for trains in chain {
-    var file = "period: 2026-12-13..2027-12-11\n"
+    var file: Text = period_line
     for number, train in trains {
       dates = train else continue
       file.add("train t{number}: {dates.joined("2027-03-01", "2027-05-05")}\n")

@@ -6,6 +6,8 @@ import ./periods { DaySet, Period }
 
 pub fn date(text: Str) -> Date { Date.parse(text) else panic("a test's date is wrong") }
 
+pub const period_line = "period: 2026-12-13..2027-12-11\n"
+
 // The timetable year 2027, which starts on a Sunday and has two Decembers.
 pub fn year_2027() -> Period { Period.between(date("2026-12-13"), date("2027-12-11")) }
 

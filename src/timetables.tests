@@ -1,6 +1,4 @@
-import ./samples { DrawnPeriod, dates_of, shifted, spans }
-
-const period_line = "period: 2026-12-13..2027-12-11\n"
+import ./samples { DrawnPeriod, dates_of, period_line, shifted, spans }
 
 fn trains_in(text: Str) -> List<Text> {
   timetable = parse(text)
