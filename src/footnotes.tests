@@ -2,24 +2,8 @@ import time { Date }
 import unicode
 import ./periods
 import ./clauses { running_days }
-import ./samples { DrawnPeriod, sample_holidays, school_holidays, spans, weekdays, year_2027 }
-
-const all_year = "2026-12-13..2027-12-11"
-
-// The footnote for a train whose days are built up by steps, such as "+12345 DATES" and "-6 DATES".
-fn footnote(steps: [Str]) -> Text {
-  period = year_2027()
-  clauses = steps.map(step => {
-    (digits, dates) = step[1..].cut(' ')
-    Clause {
-      runs: step.starts_with("+"),
-      weekdays: weekdays(if digits == "" { "1234567" } else { digits }),
-      spans: spans(period, dates else all_year),
-    }
-  })
-
-  write(running_days(clauses, period), period, sample_holidays(period)).text
-}
+import ./recipes { footnote }
+import ./samples { DrawnPeriod, public_holidays, school_holidays, spans, year_2027 }
 
 test "weekly patterns are found" {
   expect footnote(["+"]) == "Runs daily"
@@ -55,8 +39,6 @@ test "holiday sets are found" {
   expect footnote(["+6 2027-06-05..2027-09-25", "+ {school_holidays}"])
     == "Runs Saturdays in Jun–Sep; also daily during school holidays"
 }
-
-const public_holidays = "2026-12-25..2026-12-26 2027-01-01 2027-03-28..2027-03-29 2027-04-27 2027-05-06 2027-05-16..2027-05-17"
 
 test "public holidays are found, after any season" {
   expect footnote(["+12345", "- {public_holidays}"]) == "Runs Mon–Fri; not on public holidays"
@@ -178,48 +160,4 @@ test "a set is named only if its name says more than which days, in any period" 
 
   fair = "{name.text()} fair"
   expect write(days, period, [HolidaySet.of(fair, days)]).text == "Runs on {fair}"
-}
-
-test "two seasons are said as just that, with the earlier one first" {
-  expect footnote(["+12345 2027-01-01..2027-04-30", "+1234 2027-07-01..2027-09-30"])
-    == "Runs Mon–Fri in Jan–Apr; also Mon–Thu in Jul–Sep"
-  expect footnote(["+1234 2027-03-01..2027-05-31", "+123456 2027-08-01..2027-11-30"])
-    == "Runs Mon–Thu in Mar–May; also Mon–Sat in Aug–Nov"
-  expect footnote(["+7 2027-01-10..2027-03-14", "+12345 2027-05-10..2027-10-15"])
-    == "Runs Sundays 10 Jan–14 Mar; also Mon–Fri 10 May–15 Oct"
-}
-
-test "seasons that overlap are said as two seasons too" {
-  expect footnote(["+12345 2027-06-01..2027-10-31", "+6 2027-07-01..2027-11-30"])
-    == "Runs Mon–Fri in Jun–Oct; also Saturdays in Jul–Nov"
-
-  // "6 Sep" would be shorter, but the weekends only begin on the 11th.
-  expect footnote(["+12345", "+ 2027-09-11..2027-10-24"])
-    == "Runs Mon–Fri; also daily 11 Sep–24 Oct"
-}
-
-test "after a pattern that holds all year, a holiday set has the weekdays it adds, or all of them" {
-  expect footnote(["+67", "+4 {school_holidays}"])
-    == "Runs Sat & Sun; also Thursdays during school holidays"
-  expect footnote(["+135", "+24 {school_holidays}"])
-    == "Runs Mon, Wed & Fri; also Mon–Fri during school holidays"
-}
-
-test "a season comes before a holiday set, even if it's daily" {
-  expect footnote(["+ 2027-06-01..2027-09-30", "+ {public_holidays}"])
-    == "Runs daily in Jun–Sep; also on public holidays"
-}
-
-test "a season and a holiday set are said as just that" {
-  period = year_2027()
-  name = "school holidays"
-  dates = spans(period, school_holidays.replace("2027-05-09", "2027-05-02"))
-  summer = spans(period, "2027-07-01..2027-10-31")
-  recipe = [
-    Clause { runs: true, weekdays: weekdays("67"), spans: summer },
-    Clause { runs: true, weekdays: weekdays("12345"), spans: dates },
-  ]
-
-  expect write(running_days(recipe, period), period, [HolidaySet { name, spans: dates }]).text
-    == "Runs Sat & Sun in Jul–Oct; also Mon–Fri during school holidays"
 }

@@ -43,6 +43,8 @@ pub fn spans(period: Period, text: Str) -> List<Span> {
 
 pub const school_holidays = "2026-12-19..2027-01-03 2027-02-20..2027-02-28 2027-04-24..2027-05-09 2027-07-17..2027-08-29 2027-10-16..2027-10-24"
 
+pub const public_holidays = "2026-12-25..2026-12-26 2027-01-01 2027-03-28..2027-03-29 2027-04-27 2027-05-06 2027-05-16..2027-05-17"
+
 pub fn sample_holidays(period: Period) -> List<HolidaySet> {
   [
     holidays.public_holidays(period),
