@@ -1,4 +1,7 @@
+import server/scenarios { CommandResult }
 import ./clauses { Clause, running_days }
+import ./main { run_after, with_tool }
+import ./sample_pages { above_key, first_edition }
 import ./samples { DrawnPeriod, spans, year_2027 }
 
 fn printed(name: Str, symbol: Str, dates: Str) -> PrintedTrain {
@@ -62,4 +65,31 @@ test "any gains and losses lead from the old dates to the new, in any period" (
   losses = reading.read_dates(change.losses else "", period) else period.no_days()
   expect List.filled_by(period.size(), at => (was.days[at] or gains[at]) and not losses[at])
     == now.days
+}
+
+test "another order, case or line end isn't a change" with scenarios {
+  previous = first_edition.replace("\n", "\r\n")
+  input = """
+    period: 2026-12-13..2027-12-11
+    train spr 5412: 2027-04-27
+    train IC 1523: 2026-12-13..2027-05-04 2027-05-06..2027-12-11
+    train IC 1521: 2026-12-13..2027-12-11
+    """
+
+  stdout = """
+    spr 5412  C  Runs 27 Apr
+    IC 1523   B  Runs daily; not 5 May
+    IC 1521   A  Runs daily
+
+    Edition 2. {above_key}
+
+    Changes since edition 1:
+    No train has changed.
+    Symbols no longer in use: none
+
+    """
+
+  with_tool(() => {
+    expect run_after(previous, input) == CommandResult { stdout }
+  })
 }

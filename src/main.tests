@@ -1,4 +1,5 @@
-// These tests run the real main on a simulated machine.
+// These tests run the real main on a simulated machine. They cover the command's input, output and
+// exit codes. Runs that are about another subject are with its tests, and use the helpers here.
 import server/scenarios { CommandResult, run_command, start_command }
 import ./sample_pages { above_key, first_edition, how_to_read, new_dates, second_edition }
 import ./samples { period_line }
@@ -19,12 +20,17 @@ const page = """
 
   """
 
-fn with_tool(scene: fn()) {
+pub fn with_tool(scene: fn()) {
   scenarios.run(main, autostart: false, files: [("trains", trains)], scene)
 }
 
-fn refusal(exit_code: u8, message: Str) -> CommandResult {
+pub fn refusal(exit_code: u8, message: Str) -> CommandResult {
   CommandResult { exit_code, stderr: "running-days: {message}\n" }
+}
+
+pub fn run_after(previous: [u8], input: Str) -> CommandResult {
+  scenarios.write_file("old.txt", previous)
+  run_command("--previous old.txt", input: input)
 }
 
 test "each train gets a line, from a file or from standard input" with scenarios {
@@ -132,338 +138,11 @@ test "a reader that goes away ends the tool with 141" with scenarios {
   })
 }
 
-fn run_after(previous: [u8], input: Str) -> CommandResult {
-  scenarios.write_file("old.txt", previous)
-  run_command("--previous old.txt", input: input)
-}
-
 test "the next edition keeps its symbols and says what changed" with scenarios {
   with_tool(() => {
     scenarios.write_file("old.txt", first_edition)
     scenarios.write_file("new.txt", new_dates)
     expect run_command("--previous old.txt new.txt") == CommandResult { stdout: second_edition }
-  })
-}
-
-test "a symbol goes with its dates, whichever train has them" with scenarios {
-  previous = """
-    1  A  Runs daily
-    2  B  Runs 1 Jan
-    3  C  Does not run
-    4  D  Runs 3 Mar
-
-    {above_key}
-
-    """
-
-  input = """
-    period: 2026-12-13..2027-12-11
-    train 1: 2027-01-01
-    train 2: 2026-12-13..2027-12-11
-    train 3: 2027-02-01..2027-03-31
-    train 5: 2027-03-03
-    train 6: 2027-02-01..2027-03-31
-    """
-
-  stdout = """
-    1  B  Runs 1 Jan
-    2  A  Runs daily
-    3  E  Runs daily in Feb–Mar
-    5  D  Runs 3 Mar
-    6  E  Runs daily in Feb–Mar
-
-    Edition 2. {above_key}
-
-    Changes since edition 1:
-    1: A is now B; loses in Dec 2026, from 2 Jan
-    2: B is now A; gains in Dec 2026, from 2 Jan
-    3: C is now E; gains in Feb–Mar
-    5: new, D
-    6: new, E
-    4: withdrawn, was D
-    Symbols no longer in use: C
-
-    """
-
-  with_tool(() => {
-    expect run_after(previous, input) == CommandResult { stdout }
-  })
-}
-
-test "an old symbol is read with the old key, whatever the holiday sets are now" with scenarios {
-  previous = """
-    1  A  Runs daily; not during school holidays
-    2  A  Runs daily; not during school holidays
-
-    {above_key}
-    school holidays: 20–28 Feb, 24 Apr–2 May, 17 Jul–29 Aug, 16–24 Oct
-
-    """
-
-  input = """
-    period: 2026-12-13..2027-12-11
-    holidays school holidays: 2027-02-20..2027-02-28 2027-04-24..2027-05-02 2027-06-04 2027-07-17..2027-08-29 2027-10-16..2027-10-24
-    train 1: 2026-12-13..2027-02-19 2027-03-01..2027-04-23 2027-05-03..2027-06-03 2027-06-05..2027-07-16 2027-08-30..2027-10-15 2027-10-25..2027-12-11
-    train 2: 2026-12-13..2027-02-19 2027-03-01..2027-04-23 2027-05-03..2027-07-16 2027-08-30..2027-10-15 2027-10-25..2027-12-11
-    """
-
-  stdout = """
-    1  B  Runs daily; not during school holidays
-    2  A  Runs daily; not during school holidays; also 4 Jun
-
-    Edition 2. {above_key}
-    school holidays: 20–28 Feb, 24 Apr–2 May, 4 Jun, 17 Jul–29 Aug, 16–24 Oct
-
-    Changes since edition 1:
-    1: A is now B; loses 4 Jun
-    Symbols no longer in use: none
-
-    """
-
-  with_tool(() => {
-    expect run_after(previous, input) == CommandResult { stdout }
-  })
-}
-
-test "new symbols go on after those that are no longer in use" with scenarios {
-  previous = """
-    1  A  Runs 1 Mar
-    3  C  Runs 3 Mar
-
-    Edition 3. {above_key}
-
-    Changes since edition 2:
-    No train has changed.
-    Symbols no longer in use: B, D, E, F, G, H, I, J, K, L, M, N, O, P, Q, R, S, T, U, V, W, X, Y, Z
-
-    """
-
-  input = """
-    period: 2026-12-13..2027-12-11
-    train 26: 2027-03-26
-    train 1: 2027-03-01
-    """
-
-  stdout = """
-    26  AA  Runs 26 Mar
-    1   A   Runs 1 Mar
-
-    Edition 4. {above_key}
-
-    Changes since edition 3:
-    26: new, AA
-    3: withdrawn, was C
-    Symbols no longer in use: C
-
-    """
-
-  with_tool(() => {
-    expect run_after(previous, input) == CommandResult { stdout }
-  })
-}
-
-test "the last line leaves off what earlier editions dropped" with scenarios {
-  input = """
-    period: 2026-12-13..2027-12-11
-    train IC 1521: 2026-12-13..2027-12-11
-    train IC 1523: 2026-12-13..2027-06-11 2027-06-14..2027-12-11
-    """
-
-  stdout = """
-    IC 1521  A  Runs daily
-    IC 1523  E  Runs daily; not 12–13 Jun
-
-    Edition 3. {above_key}
-
-    Changes since edition 2:
-    Extra 28001: withdrawn, was D
-    Symbols no longer in use: D
-
-    """
-
-  with_tool(() => {
-    expect run_after(second_edition, input) == CommandResult { stdout }
-  })
-}
-
-test "the last line says none if this edition drops nothing" with scenarios {
-  input = """
-    period: 2026-12-13..2027-12-11
-    train Extra 28001: 2027-07-03 2027-07-10
-    train IC 1521: 2026-12-13..2027-12-11
-    train IC 1523: 2026-12-13..2027-06-11 2027-06-14..2027-12-11
-    """
-
-  stdout = """
-    Extra 28001  D  Runs 3, 10 Jul
-    IC 1521      A  Runs daily
-    IC 1523      E  Runs daily; not 12–13 Jun
-
-    Edition 3. {above_key}
-
-    Changes since edition 2:
-    No train has changed.
-    Symbols no longer in use: none
-
-    """
-
-  with_tool(() => {
-    expect run_after(second_edition, input) == CommandResult { stdout }
-  })
-}
-
-test "a symbol is dropped when its last train gets other dates" with scenarios {
-  input = """
-    period: 2026-12-13..2027-12-11
-    train Extra 28001: 2027-07-03 2027-07-10
-    train IC 1521: 2026-12-13..2027-12-11
-    train IC 1523: 2026-12-13..2027-12-11
-    train SPR 5414: 2027-04-28
-    """
-
-  stdout = """
-    Extra 28001  D  Runs 3, 10 Jul
-    IC 1521      A  Runs daily
-    IC 1523      A  Runs daily
-    SPR 5414     F  Runs 28 Apr
-
-    Edition 3. {above_key}
-
-    Changes since edition 2:
-    IC 1523: E is now A; gains 12–13 Jun
-    SPR 5414: new, F
-    Symbols no longer in use: E
-
-    """
-
-  with_tool(() => {
-    expect run_after(second_edition, input) == CommandResult { stdout }
-  })
-}
-
-test "a symbol that moves isn't dropped, and one that was shared is listed once" with scenarios {
-  previous = """
-    1  A  Runs 1 Mar
-    2  C  Runs 3 Mar
-    3  C  Runs 3 Mar
-    4  D  Runs 4 Mar
-    5  E  Runs 5 Mar
-
-    Edition 2. {above_key}
-
-    Changes since edition 1:
-    6: withdrawn, was B
-    Symbols no longer in use: B
-
-    """
-
-  input = """
-    period: 2026-12-13..2027-12-11
-    train 1: 2027-03-04
-    train 5: 2027-03-05
-    train 7: 2027-03-01
-    """
-
-  stdout = """
-    1  D  Runs 4 Mar
-    5  E  Runs 5 Mar
-    7  A  Runs 1 Mar
-
-    Edition 3. {above_key}
-
-    Changes since edition 2:
-    1: A is now D; gains 4 Mar; loses 1 Mar
-    7: new, A
-    2: withdrawn, was C
-    3: withdrawn, was C
-    4: withdrawn, was D
-    Symbols no longer in use: C
-
-    """
-
-  with_tool(() => {
-    expect run_after(previous, input) == CommandResult { stdout }
-  })
-}
-
-test "dropped symbols are in symbol order" with scenarios {
-  previous = """
-    27  AA  Runs 27 Mar
-    26  Z   Runs 26 Mar
-    28  AB  Runs 28 Mar
-    1   A   Runs 1 Mar
-
-    Edition 6. {above_key}
-
-    Changes since edition 5:
-    No train has changed.
-    Symbols no longer in use: B, C, D, E, F, G, H, I, J, K, L, M, N, O, P, Q, R, S, T, U, V, W, X, Y
-
-    """
-
-  input = """
-    period: 2026-12-13..2027-12-11
-    train 28: 2027-03-28
-    """
-
-  stdout = """
-    28  AB  Runs 28 Mar
-
-    Edition 7. {above_key}
-
-    Changes since edition 6:
-    27: withdrawn, was AA
-    26: withdrawn, was Z
-    1: withdrawn, was A
-    Symbols no longer in use: A, Z, AA
-
-    """
-
-  with_tool(() => {
-    expect run_after(previous, input) == CommandResult { stdout }
-  })
-}
-
-test "the highest symbol stays on the last line until there's a higher one" with scenarios {
-  one = "{period_line}train 1: 2027-03-01\n"
-  three = one + "train 2: 2027-03-02\ntrain 3: 2027-03-03\n"
-  with_tool(() => {
-    var latest = run_command("", input: three).stdout
-    for listed in ["B, C", "C", "C"] {
-      latest = run_after(latest, one).stdout
-      expect latest.ends_with("\nSymbols no longer in use: {listed}\n")
-    }
-
-    // Posters of the first edition may still say that B is 2 Mar and C is 3 Mar.
-    expect run_after(latest, one + "train 4: 2027-07-07\n").stdout
-      .ends_with("\n4: new, D\nSymbols no longer in use: none\n")
-  })
-}
-
-test "another order, case or line end isn't a change" with scenarios {
-  previous = first_edition.replace("\n", "\r\n")
-  input = """
-    period: 2026-12-13..2027-12-11
-    train spr 5412: 2027-04-27
-    train IC 1523: 2026-12-13..2027-05-04 2027-05-06..2027-12-11
-    train IC 1521: 2026-12-13..2027-12-11
-    """
-
-  stdout = """
-    spr 5412  C  Runs 27 Apr
-    IC 1523   B  Runs daily; not 5 May
-    IC 1521   A  Runs daily
-
-    Edition 2. {above_key}
-
-    Changes since edition 1:
-    No train has changed.
-    Symbols no longer in use: none
-
-    """
-
-  with_tool(() => {
-    expect run_after(previous, input) == CommandResult { stdout }
   })
 }
 
@@ -511,26 +190,6 @@ test "a previous page that can't be used is named, and nothing is printed" with 
       == refusal(1, "old.txt: line 3: A stands for other dates on line 1")
     expect run_after([0xe9, '\n'], new_dates) == refusal(1, "old.txt: line 1: the line isn't UTF-8")
     expect run_command("--previous x trains") == refusal(2, "\"x\": no such file or folder")
-  })
-}
-
-test "a previous page whose changes contradict its rows is refused" with scenarios {
-  start = """
-    1  A  Runs 1 Mar
-
-    Edition 2. {above_key}
-
-    Changes since edition 1:
-
-    """
-
-  lost_row = start + "2: new, B\nSymbols no longer in use: none\n"
-  lost_symbol = start + "2: withdrawn, was B\n3: withdrawn, was C\nSymbols no longer in use: B\n"
-  input = "{period_line}train 1: 2027-03-01\ntrain 3: 2027-07-07\n"
-  with_tool(() => {
-    expect run_after(lost_row, input) == refusal(1, "old.txt: line 7: \"2\" has no row")
-    expect run_after(lost_symbol, input)
-      == refusal(1, "old.txt: line 8: C is neither in a row nor on the last line")
   })
 }
 

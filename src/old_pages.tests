@@ -1,3 +1,5 @@
+import server/scenarios
+import ./main { refusal, run_after, with_tool }
 import ./report
 import ./sample_pages { above_key, how_to_read, page_of, validity }
 import ./samples { dates_of, period_line, year_2027 }
@@ -270,6 +272,26 @@ test "a change that the rows contradict is refused, with the reason" {
   )
 
   expect outcome(third_edition("IC 1521: new, A\n{change}\n")) == "line 12: {message}"
+}
+
+test "a previous page whose changes contradict its rows is refused" with scenarios {
+  start = """
+    1  A  Runs 1 Mar
+
+    Edition 2. {above_key}
+
+    Changes since edition 1:
+
+    """
+
+  lost_row = start + "2: new, B\nSymbols no longer in use: none\n"
+  lost_symbol = start + "2: withdrawn, was B\n3: withdrawn, was C\nSymbols no longer in use: B\n"
+  input = "{period_line}train 1: 2027-03-01\ntrain 3: 2027-07-07\n"
+  with_tool(() => {
+    expect run_after(lost_row, input) == refusal(1, "old.txt: line 7: \"2\" has no row")
+    expect run_after(lost_symbol, input)
+      == refusal(1, "old.txt: line 8: C is neither in a row nor on the last line")
+  })
 }
 
 // These pages have trains "t0" to "t2", which run on either, both or neither of two dates.
