@@ -1,4 +1,4 @@
-import server/scenarios
+import server/scenarios { CommandResult }
 import ./main { refusal, run_after, with_tool }
 import ./report
 import ./sample_pages { above_key, how_to_read, page_of, validity }
@@ -207,6 +207,41 @@ test "a printed page reads back, whatever its names" (set: AwkwardName, trains: 
     previous = parse(layout.lines(later).join("\n") + "\n", timetable.period)
     expect previous.number == later.edition.number and previous.retired == later.edition.retired
   }
+}
+
+test "a previous page may have names that the planners' file can't have any more" with scenarios {
+  previous = """
+    1521:52 weeks except  A  Runs on fair 2027-03-01
+    Extra 2027-04-27      B  Runs 27 Apr
+
+    Edition 2. {above_key}
+    fair 2027-03-01: 1 Mar
+
+    Changes since edition 1:
+    1521:52 weeks except: new, A
+    Extra 2027-04-27: new, B
+    Symbols no longer in use: none
+
+    """
+
+  input = "{period_line}train Extra 27 Apr: 2027-04-27\n"
+  stdout = """
+    Extra 27 Apr  B  Runs 27 Apr
+
+    Edition 3. {above_key}
+
+    Changes since edition 2:
+    Extra 27 Apr: new, B
+    1521:52 weeks except: withdrawn, was A
+    Extra 2027-04-27: withdrawn, was B
+    Symbols no longer in use: A
+
+    """
+
+  with_tool(() => {
+    expect run_after(previous, input) == CommandResult { stdout }
+    expect run_after(stdout, input).stdout.contains("\nNo train has changed.\n")
+  })
 }
 
 test "a later edition has its number and its symbols that are no longer in use" {

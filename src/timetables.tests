@@ -1,6 +1,9 @@
+import server/scenarios { CommandResult, run_command }
+import ./main { refusal, with_tool }
+import ./sample_pages { above_key }
 import ./samples { DrawnPeriod, dates_of, period_line, shifted, spans }
 
-fn trains_in(text: Str) -> List<Text> {
+pub fn trains_in(text: Str) -> List<Text> {
   timetable = parse(text)
   timetable.trains.map(train => "{train.name}={dates_of(timetable.period, train.days)}")
 }
@@ -36,67 +39,6 @@ test "the public holidays are known, unless the planners give their own" {
   own = parse(period_line + "holidays Public Holidays: 2027-05-05")
   expect own.holidays
     == [HolidaySet { name: "Public Holidays", spans: spans(own.period, "2027-05-05") }]
-}
-
-test "the planners' public holidays replace the built-in ones, even with a no-break space" {
-  expect parse(period_line + "holidays public\u{a0}holidays: 2027-05-05").holidays.size == 1
-}
-
-table Unseen       | text: Str {
-  soft_hyphen      | "\u{ad}"
-  zero_width_space | "\u{200b}"
-  word_joiner      | "\u{2060}"
-  byte_order_mark  | "\u{feff}"
-}
-
-// The name "public holidays", with characters that take up no room, and any gap between its words.
-data Lookalike { unseen: List<(u8, Unseen)>, gap: u8 }
-
-fn Lookalike.text(self) -> Text {
-  gaps = [" ", "  ", "\u{a0}", "\u{202f}", " \u{a0}", "\u{2009}", "\u{3000}"]
-  var parts = "public{gaps[Int(@gap) % gaps.size]}holidays".char_list().map(c => "{c}")
-  for (at, unseen) in @unseen { parts.insert(Int(at) % (parts.size + 1), unseen.text) }
-  parts.join("")
-}
-
-test "names that look the same are the same name" (a: Lookalike, b: Lookalike) {
-  keyword = each("train", "holidays")
-  if keyword == "holidays"
-      and [a, b].first_where(name => name.text().contains("  ")) is some(name) {
-    expect parse("{period_line}holidays {name.text()}:") fails Mistake(found)
-      and found == Mistake { line_number: 2, message: two_spaces }
-    return
-  }
-
-  if keyword == "holidays" {
-    expect parse("{period_line}holidays {a.text()}:").holidays.size == 1
-  }
-
-  expect parse("{period_line}{keyword} {a.text()}:\n{keyword} {b.text()}:") fails Mistake(found)
-    and found == Mistake { line_number: 3, message: "\"{b.text()}\" is listed twice" }
-
-  expect parse("{period_line}{keyword} {a.text()}:\n{keyword} {b.text()} 2:").trains.size
-    == if keyword == "train" { 2 } else { 0 }
-}
-
-const two_spaces = "the name has two spaces in a row, which would look like a new column"
-
-test "a holiday set's name can't have two spaces in a row inside it, but a train's can" {
-  name = each("school  holidays", "a b   c", "x  A  Runs daily", "public  holidays")
-  expect parse("{period_line}train 1:\nholidays {name}:\n  2027-01-01") fails Mistake(found)
-    and found == Mistake { line_number: 3, message: two_spaces }
-  expect trains_in("{period_line}train {name}:") == ["{name}="]
-}
-
-test "spaces around a holiday set's name, or of another kind, are no mistake" {
-  name = each("a b c", "a \u{a0}b", "a \u{200b} b")
-  expect parse("{period_line}holidays   {name}  :  2027-01-01").holidays.last()?.name == name
-}
-
-test "a name that can't be seen is no name" (unseen: List<Unseen>) {
-  name = unseen.map(character => character.text).join(" ")
-  expect parse("{period_line}holidays {name}:") fails Mistake(found)
-    and found == Mistake { line_number: 2, message: "expected a name after \"holidays\"" }
 }
 
 test "a mistake is reported with its line" {
@@ -147,12 +89,12 @@ table Gap            | text: Str {
   heading_in_comment | "\r\n  # train 9 2027-01-01\r\n"
 }
 
-table NameStem   | text: Str {
-  plain          | "IC"
-  with_colon     | "the 08:15"
-  like_a_heading | "train holidays"
-  like_a_comment | "# é"
-  with_date      | "Extra 1-1-2027"
+pub table NameStem | text: Str {
+  plain            | "IC"
+  with_colon       | "the 08:15"
+  like_a_heading   | "train holidays"
+  like_a_comment   | "# é"
+  with_date        | "Extra 1-1-2027"
 }
 
 data DrawnRange { gap: Gap, start: u16, extra_days: u8? }
@@ -228,70 +170,6 @@ test "one date outside the period gets the file refused, wherever it's written" 
       == Mistake { line_number: before.count("\n") + 1, message: "{stray} is outside the period" }
 }
 
-test "dates can't hide in a name, before a second colon" {
-  line = each(
-    "train 1: 2027-01-01 2027-01-02 train 2: 2027-03-03",
-    "train 1: 2027-01-01 # was: 2027-03-03",
-    "train 1:2027-01-01:2027-03-03",
-    "train the 08:15: 2027-01-01..2027-01-05:",
-    "train 1: 2027-01-0: 2027-03-03",
-    "holidays fair: 2027-01-01 train 2: 2027-03-03",
-  )
-
-  expect parse(period_line + line) fails Mistake(found)
-    and found == Mistake { line_number: 2, message: "there's another \":\" after the dates" }
-}
-
-test "a name can't have a date in the file's form, even a mistyped one" {
-  keyword = each("train", "holidays")
-  name = each("2027-01-01", "Extra 2027-02-30", "12027-01-01..2027-01-05", "2027-01-01 the 08:15")
-  message = "the name has a date in it, so a \":\" may be missing"
-  expect parse("{period_line}{keyword} {name}:\n  2027-03-03") fails Mistake(found)
-    and found == Mistake { line_number: 2, message }
-}
-
-test "a name may have a date in another form" {
-  name = each("Extra 27 Apr", "27-04-2027", "2027-04", "2027-4-27", "20270427", "2027/04/27")
-  expect trains_in("{period_line}train {name}:") == ["{name}="]
-}
-
-test "a remark or a heading after the colon doesn't become part of the name" {
-  line = each(
-    "train 1: # canceled, was: 2027-03-03",
-    "train 1: daily except: 2027-03-03",
-    "train 1: 1-5-2027 extra: 2027-03-03",
-    "train 1: train 2: 2027-03-03",
-  )
-
-  message = "there's a second \":\", and a name can only have one in a time such as 08:15"
-  expect parse(period_line + line) fails Mistake(found)
-    and found == Mistake { line_number: 2, message }
-}
-
-table Piece  | text: Str {
-  space      | " "
-  comma      | ","
-  colon      | ":"
-  hash       | "#"
-  word       | "except"
-  heading    | "train 2"
-  date       | "2027-01-01"
-  dutch_date | "1-5-2027"
-  time       | " 08:15"
-}
-
-test "whatever follows a heading's colon, the name ends there or the file is refused" (
-  stem: NameStem,
-  pieces: List<Piece>,
-) {
-  keyword = each("train", "holidays")
-  name = "{stem.text} 1"
-  line = "{keyword} {name}:{pieces.map(piece => piece.text).join("")}{each("", ": 2027-03-03")}"
-  timetable = parse(period_line + line) catch _ { return }
-  expect timetable.trains.map(train => train.name) + timetable.holidays[1..].map(set => set.name)
-    == [name]
-}
-
 test "a comment can't hide the next line behind a line break of another kind" {
   line_break = each("\r", "\u{b}", "\u{c}", "\u{85}", "\u{2028}", "\u{2029}")
   expect parse(period_line + "train 1:\n# extra{line_break}2027-03-03\n") fails Mistake(found)
@@ -301,6 +179,62 @@ test "a comment can't hide the next line behind a line break of another kind" {
 test "the dates under a heading that's commented out don't go to the train above" {
   text = period_line + "train 1: 2027-01-04\n# train 2:\n  2027-05-05\n"
   expect parse(text) fails Mistake(found) and found == dates_below_colon(4, 3)
+}
+
+test "a canceled train's dates don't go to the entry above" with scenarios {
+  canceled = """
+    period: 2026-12-13..2027-12-11
+    train 1:
+      2027-01-01
+    # cancelled train 2:
+      2027-03-03
+    """
+
+  further_down = """
+    period: 2026-12-13..2027-12-11
+    holidays fair days:
+      2027-01-01
+    # was: 08:15 to Zwolle
+
+    # spring
+      2027-03-03
+    train 3: 2027-01-01
+    """
+
+  reason =
+    "these dates are below the comment on line 4, and a remark among dates can't have a colon"
+  with_tool(() => {
+    expect run_command("", input: canceled) == refusal(1, "line 5: {reason}")
+    expect run_command("", input: further_down) == refusal(1, "line 7: {reason}")
+  })
+}
+
+test "remarks with no colon, and a train that's all commented out, are passed over" with scenarios {
+  input = """
+    # made: 7 January
+    period: 2026-12-13..2027-12-11
+    train 1:
+      2027-01-01
+    # summer
+      2027-07-03
+    # cancelled train 2:
+    #  2027-03-03
+
+    train 3:
+      2027-01-01
+    """
+
+  stdout = """
+    1  A  Runs 1 Jan, 3 Jul
+    3  B  Runs 1 Jan
+
+    {above_key}
+
+    """
+
+  with_tool(() => {
+    expect run_command("", input: input) == CommandResult { stdout }
+  })
 }
 
 test "a remark among a train's dates can't have a colon, but one after them can" {
@@ -462,6 +396,8 @@ fn has_only_times(name: Str) -> Bool {
   })
 }
 
+// This is here, and not in names.tests, to stop at the entries. A period for each name would be
+// slow.
 test "a name's colons are accepted just when they're in times" {
   keyword = each("train", "holidays")
   var names: List<Text> = [""]
