@@ -298,3 +298,32 @@ test "the highest symbol stays on the last line until there's a higher one" with
       .ends_with("\n4: new, D\nSymbols no longer in use: none\n")
   })
 }
+
+test "the highest symbol is read from the last line, and the others are left off" with scenarios {
+  previous = """
+    1  A  Runs 1 Mar
+
+    Edition 2. {above_key}
+
+    Changes since edition 1:
+    2: withdrawn, was B
+    3: withdrawn, was C
+    Symbols no longer in use: B, C
+
+    """
+
+  stdout = """
+    1  A  Runs 1 Mar
+
+    Edition 3. {above_key}
+
+    Changes since edition 2:
+    No train has changed.
+    Symbols no longer in use: C
+
+    """
+
+  with_tool(() => {
+    expect run_after(previous, "{period_line}train 1: 2027-03-01\n") == CommandResult { stdout }
+  })
+}

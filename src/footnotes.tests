@@ -1,8 +1,11 @@
 import time { Date }
 import unicode
+import server/scenarios { CommandResult, run_command }
 import ./periods
 import ./clauses { running_days }
+import ./main { with_tool }
 import ./recipes { footnote }
+import ./sample_pages { how_to_read }
 import ./samples { DrawnPeriod, public_holidays, school_holidays, spans, year_2027 }
 
 test "weekly patterns are found" {
@@ -78,6 +81,23 @@ test "a few dates are simply listed" {
   expect footnote(["+ 2027-04-27"]) == "Runs 27 Apr"
   expect footnote(["+ 2027-05-01 2027-05-08 2027-05-15"]) == "Runs 1, 8, 15 May"
   expect footnote(["+ 2027-05-01..2027-05-04"]) == "Runs 1–4 May"
+}
+
+// "Runs 9 Dec" has ten characters too.
+test "in a period of one day, a train runs daily or not at all" with scenarios {
+  input = "period: 2027-12-09..2027-12-09\ntrain 1: 2027-12-09\ntrain 2:\n"
+  stdout = """
+    1  A  Runs daily
+    2  B  Does not run
+
+    Valid 9 Dec 2027–9 Dec 2027. Ranges include both ends.
+    {how_to_read}
+
+    """
+
+  with_tool(() => {
+    expect run_command("", input: input) == CommandResult { stdout }
+  })
 }
 
 test "any days in any short period get a footnote that reads back" (first: Date, days: List<Bool>) {

@@ -101,6 +101,8 @@ test "two spaces in a row are a mistake in a holiday set's name, but not in a tr
 
 // Colons in a name.
 
+const stray_colon = "there's a second \":\", and a name can only have one in a time such as 08:15"
+
 test "dates can't hide in a name, before a second colon" {
   line = each(
     "train 1: 2027-01-01 2027-01-02 train 2: 2027-03-03",
@@ -123,17 +125,15 @@ test "a remark or a heading after the colon doesn't become part of the name" {
     "train 1: train 2: 2027-03-03",
   )
 
-  message = "there's a second \":\", and a name can only have one in a time such as 08:15"
   expect parse(period_line + line) fails Mistake(found)
-    and found == Mistake { line_number: 2, message }
+    and found == Mistake { line_number: 2, message: stray_colon }
 }
 
 test "a remark right after a heading's colon doesn't pass for a time" with scenarios {
   heading = "{each("train", "holidays")} 1521:52 weeks except"
-  message = "there's a second \":\", and a name can only have one in a time such as 08:15"
   with_tool(() => {
     expect run_command("", input: "{period_line}{heading}: 2027-01-05\n")
-      == refusal(1, "line 2: {message}")
+      == refusal(1, "line 2: {stray_colon}")
   })
 }
 
@@ -186,6 +186,13 @@ test "a heading that lacks its colon doesn't take the next one into its name" wi
   with_tool(() => {
     expect run_command("", input: input)
       == refusal(1, "line 3: the name has a date in it, so a \":\" may be missing")
+  })
+}
+
+test "a stray colon is reported before a date in an earlier name" with scenarios {
+  input = "{period_line}train Extra 2027-04-27: 2027-04-27\ntrain 1521: daily except: 2027-01-05\n"
+  with_tool(() => {
+    expect run_command("", input: input) == refusal(1, "line 3: {stray_colon}")
   })
 }
 

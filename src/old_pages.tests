@@ -127,6 +127,27 @@ test "a name that looks like the rest of a row ends where the columns and the ke
   expect outcome(page_of(rows)) == "line 2: the footnote can't be read with the page's key"
 }
 
+test "a train whose name looks like a row keeps its symbol" with scenarios {
+  previous =
+    "\u{feff}" + page_of("x  A  Runs daily  A  Runs 1 Mar\n7                 B  Runs 2 Mar\n")
+  input = "{period_line}train 7: 2027-03-02\ntrain x  A  Runs daily: 2027-03-01\n"
+  stdout = """
+    7                 B  Runs 2 Mar
+    x  A  Runs daily  A  Runs 1 Mar
+
+    Edition 2. {above_key}
+
+    Changes since edition 1:
+    No train has changed.
+    Symbols no longer in use: none
+
+    """
+
+  with_tool(() => {
+    expect run_after(previous, input) == CommandResult { stdout }
+  })
+}
+
 test "a page isn't taken for another when the key to such a name is cut off" {
   expect outcome(page_of("1  A  Runs on x  B  Runs 1 Jan\n"))
     == "line 1: it isn't clear where the train's name ends"
@@ -326,6 +347,30 @@ test "a previous page whose changes contradict its rows is refused" with scenari
     expect run_after(lost_row, input) == refusal(1, "old.txt: line 7: \"2\" has no row")
     expect run_after(lost_symbol, input)
       == refusal(1, "old.txt: line 8: C is neither in a row nor on the last line")
+  })
+}
+
+test "the first wrong change is reported, unless the planners' file has a mistake" with scenarios {
+  previous = """
+    1  B  Runs 2 Mar
+    2  C  Runs 3 Mar
+
+    Edition 2. {above_key}
+
+    Changes since edition 1:
+    2: new, C
+    1: A is now B; gains 4 Mar; loses 1 Mar
+    2: new, C
+    Symbols no longer in use: A
+
+    """
+
+  input = "{period_line}train 1: 2027-03-02\n"
+  with_tool(() => {
+    expect run_after(previous, input)
+      == refusal(1, "old.txt: line 9: these gains and losses don't fit the dates on line 1")
+    expect run_after(previous, input + "train 2: 2027-12-12\n")
+      == refusal(1, "line 3: 2027-12-12 is outside the period")
   })
 }
 

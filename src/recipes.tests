@@ -2,14 +2,13 @@
 import random
 import ./clauses { Clause, Span, Weekdays, running_days }
 import ./footnotes
-import ./periods { Period }
+import ./periods { DaySet, Period }
 import ./samples { sample_holidays, spans, weekdays, year_2027 }
 
 const all_year = "2026-12-13..2027-12-11"
 
-// The footnote for a train whose days are built up by steps, such as "+12345 DATES" and "-6 DATES".
-pub fn footnote(steps: [Str]) -> Text {
-  period = year_2027()
+// A train's days in the year 2027, built up by steps such as "+12345 DATES" and "-6 DATES".
+pub fn days_after(steps: [Str], period: Period) -> DaySet {
   clauses = steps.map(step => {
     (digits, dates) = step[1..].cut(' ')
     Clause {
@@ -19,7 +18,12 @@ pub fn footnote(steps: [Str]) -> Text {
     }
   })
 
-  footnotes.write(running_days(clauses, period), period, sample_holidays(period)).text
+  running_days(clauses, period)
+}
+
+pub fn footnote(steps: [Str]) -> Text {
+  period = year_2027()
+  footnotes.write(days_after(steps, period), period, sample_holidays(period)).text
 }
 
 pub fn likely_weekdays(edit rng: random.Rng) -> Weekdays {

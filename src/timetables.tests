@@ -1,6 +1,6 @@
 import server/scenarios { CommandResult, run_command }
 import ./main { refusal, with_tool }
-import ./sample_pages { above_key }
+import ./sample_pages { above_key, page_of }
 import ./samples { DrawnPeriod, dates_of, period_line, shifted, spans }
 
 pub fn trains_in(text: Str) -> List<Text> {
@@ -39,6 +39,21 @@ test "the public holidays are known, unless the planners give their own" {
   own = parse(period_line + "holidays Public Holidays: 2027-05-05")
   expect own.holidays
     == [HolidaySet { name: "Public Holidays", spans: spans(own.period, "2027-05-05") }]
+}
+
+test "the planners' own public holidays are printed under their name" with scenarios {
+  input = """
+    period: 2026-12-13..2027-12-11
+    holidays Public Holidays: 2026-05-05 2027-01-01 2027-03-26 2027-05-05 2027-10-03 2028-01-01
+    train 1: 2027-10-03,2027-05-05
+      2027-01-01 2027-03-26 2027-05-05
+    """
+
+  stdout =
+    page_of("1  A  Runs on Public Holidays\n", "Public Holidays: 1 Jan, 26 Mar, 5 May, 3 Oct\n")
+  with_tool(() => {
+    expect run_command("", input: input) == CommandResult { stdout }
+  })
 }
 
 test "a mistake is reported with its line" {

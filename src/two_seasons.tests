@@ -1,8 +1,12 @@
 import random
+import server/scenarios { CommandResult, run_command }
 import ./footnotes
-import ./recipes { footnote, likely_span, likely_weekdays }
+import ./main { with_tool }
+import ./recipes { days_after, footnote, likely_span, likely_weekdays }
+import ./sample_pages { above_key }
 import ./samples {
-  DrawnPeriod, public_holidays, school_holidays, spans, weekdays, weekdays_from_bits, year_2027,
+  DrawnPeriod, dates_of, period_line, public_holidays, school_holidays, spans, weekdays,
+  weekdays_from_bits, year_2027,
 }
 import ./search { best_wording }
 
@@ -49,6 +53,42 @@ test "a season and a holiday set are said as just that" {
   expect footnotes.write(running_days(recipe, period), period, [
     HolidaySet { name, spans: dates },
   ]).text == "Runs Sat & Sun in Jul–Oct; also Mon–Fri during school holidays"
+}
+
+test "a page has each kind of pair in its usual words" with scenarios {
+  period = year_2027()
+  school = school_holidays.replace("2027-05-09", "2027-05-02")
+  trains: List<List<Text>> = [
+    ["+12345", "+6 2027-07-01..2027-08-31"],
+    ["+12345 2027-06-01..2027-10-31", "+6 2027-07-01..2027-11-30"],
+    ["+67", "+3 {school}"],
+    ["+ 2027-06-01..2027-09-30", "+ {public_holidays}"],
+    ["+7 2027-01-10..2027-03-14", "+12345 2027-05-10..2027-10-15"],
+  ]
+
+  var input = "{period_line}holidays school holidays: {school}\n"
+  for at, steps in trains {
+    input.add(
+      "train {at + 1}: {dates_of(period, days_after(steps.map(step => step[..]), period))}\n"
+    )
+  }
+
+  stdout = """
+    1  A  Runs Mon–Fri; also Saturdays in Jul–Aug
+    2  B  Runs Mon–Fri in Jun–Oct; also Saturdays in Jul–Nov
+    3  C  Runs Sat & Sun; also Wednesdays during school holidays
+    4  D  Runs daily in Jun–Sep; also on public holidays
+    5  E  Runs Sundays 10 Jan–14 Mar; also Mon–Fri 10 May–15 Oct
+
+    {above_key}
+    public holidays: 25–26 Dec 2026, 1 Jan, 28–29 Mar, 27 Apr, 6, 16–17 May
+    school holidays: 19 Dec 2026–3 Jan, 20–28 Feb, 24 Apr–2 May, 17 Jul–29 Aug, 16–24 Oct
+
+    """
+
+  with_tool(() => {
+    expect run_command("", input: input) == CommandResult { stdout }
+  })
 }
 
 fn any_weekdays(edit rng: random.Rng) -> Weekdays {
