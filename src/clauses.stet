@@ -4,11 +4,21 @@ import ./months { Weekday }
 import ./periods { DaySet, Period }
 import ./plain_lists { running_positions }
 
+pub const week = 7  // in days
+
 // The days from one position in the period to another, including both.
 pub data Span { first: Size, last: Size } where first <= last
 
 pub fn Span.has(self, at: Int) -> Bool { @first <= at <= @last }
 pub fn Span.size(self) -> Int { @last - @first + 1 }
+
+// A shorter span doesn't have every weekday, so it's no season and isn't called "daily".
+pub fn Span.lasts_a_week(self) -> Bool { @size() >= week }
+
+// From the first of these days to the last.
+pub fn extent(days: [Bool]) -> Span? {
+  Span { first: try days.find(true), last: try days.find_last_where(is_in => is_in) }
+}
 
 // Joins days that follow each other into one span.
 pub fn spans_of(days: [Bool]) -> List<Span> {

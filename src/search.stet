@@ -1,6 +1,8 @@
 // Looks for a short way to describe a set of days. It only chooses among drafts, each of which is
 // then corrected, so nothing here has to be right for a footnote to be true.
-import ./clauses { Clause, Span, daily, describes, running_days, weekdays_where, whole_period }
+import ./clauses {
+  Clause, Span, daily, describes, extent, running_days, weekdays_where, whole_period,
+}
 import ./corrections { corrected }
 import ./holidays { HolidaySet, all_name_truly }
 import ./periods { Period }
@@ -48,9 +50,8 @@ fn starting_points(days: [Bool], period: Period, sets: [HolidaySet]) -> List<Can
   claim every start in result { all_name_truly(start.draft, sets) }
 
   var starts: List<Candidate> = [scored([], days, period)]
-  first = days.find(true) else return starts
-  last = days.find_last_where(runs => runs) else return starts
-  for season in [whole_period(period), Span { first, last }] {
+  in_service = extent(days) else return starts
+  for season in [whole_period(period), in_service] {
     weekly = weekly_patterns(days, season, period).map(pattern => scored([pattern], days, period))
     if weekly.min_by(candidate => candidate.score) is some(best) { starts.push(best) }
     if weekly.first() is some(widest) { starts.push(widest) }

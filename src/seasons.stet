@@ -3,7 +3,7 @@
 import ./clauses { Clause, Span, Weekdays, daily }
 import ./corrections
 import ./months { Weekday }
-import ./periods { Period }
+import ./periods { DaySet, Period }
 
 // A day that a new clause would put right, with a gain of 1, or make wrong, with a gain of -1.
 pub data Stake { at: Size, weekday: Weekday, gain: Int }
@@ -22,6 +22,7 @@ pub fn propose(runs: Bool, stakes: [Stake], period: Period) -> List<Clause> {
   claim every clause in result { clause.holidays is none }
 
   choices = weekday_choices(stakes)
+  harmless = harmless_days(stakes, period)
   var proposals = List<Clause>()
   for price in prices {
     var fits = choices.map(weekdays => best_fit(weekdays, stakes, price))
@@ -33,7 +34,8 @@ pub fn propose(runs: Bool, stakes: [Stake], period: Period) -> List<Clause> {
       one_season = Span { first: fit.spans[0].first, last: fit.spans[fit.spans.size - 1].last }
       for spans in [fit.spans, [one_season]] {
         said = spans.map(span => {
-          corrections.shortest_to_say(span, room_around(span, fit.weekdays, stakes, period), period)
+          room = room_around(span, fit.weekdays, harmless, period)
+          corrections.shortest_to_say(span, room, period)
         })
 
         proposals.push_unique(Clause { runs, weekdays: fit.weekdays, spans: said })
@@ -89,14 +91,21 @@ fn Fit.add(edit self, span: Span, gain: Int) {
   @gain += gain
 }
 
-// Returns how far a span could stretch without making another day wrong.
-fn room_around(span: Span, weekdays: Weekdays, stakes: [Stake], period: Period) -> Span {
-  var room = clauses.whole_period(period)
-  for stake in stakes {
-    if stake.gain > 0 or not weekdays[stake.weekday] { continue }
-    if stake.at < span.first { room.first = stake.at + 1 }
-    if stake.at > span.last { return Span { ..room, last: stake.at - 1 } }
-  }
+// Returns how far a span could stretch on these weekdays, and cover only days that are `harmless`.
+pub fn room_around(span: Span, weekdays: Weekdays, harmless: [Bool], period: Period) -> Span {
+  var first = span.first, last = span.last
+  while first > 0 and can_cover(first - 1, weekdays, harmless, period) { first -= 1 }
+  while last + 1 < period.size() and can_cover(last + 1, weekdays, harmless, period) { last += 1 }
+  Span { first, last }
+}
 
-  room
+fn can_cover(at: Size, weekdays: Weekdays, harmless: [Bool], period: Period) -> Bool {
+  harmless[at] or not weekdays[period.days[at].weekday]
+}
+
+// Returns the days that a new clause wouldn't make wrong.
+fn harmless_days(stakes: [Stake], period: Period) -> DaySet {
+  var days = List.filled(period.size(), true)
+  for stake in stakes { days[stake.at] = stake.gain > 0 }
+  days
 }

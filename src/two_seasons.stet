@@ -1,11 +1,12 @@
 // Says a train's days in two parts, such as "Mon–Fri in Jan–Apr; also Mon–Thu in Jul–Sep". The main
 // search changes one clause at a time, and can miss a pair in which neither part pays by itself.
-import ./clauses { Clause, Span, Weekdays, daily, running_days, weekdays_where, whole_period }
+import ./clauses {
+  Clause, Span, Weekdays, daily, extent, running_days, week, weekdays_where, whole_period,
+}
 import ./holidays { HolidaySet, all_name_truly }
 import ./periods { DaySet, Period }
+import ./seasons { room_around }
 import ./wording
-
-const week = 7  // No season is shorter.
 
 // Returns wordings that are a season, and then a later season or a holiday set. They include the
 // best of that kind, unless it scores `to_beat` or more, or one part alone would do. Seasons that
@@ -40,7 +41,7 @@ pub fn in_order(take parts: List<Clause>) -> List<Clause> {
 
 fn start_of_season(clause: Clause) -> Size? {
   [span] = clause.spans else return none
-  if clause.runs and clause.holidays is none and span.size() >= week { span.first } else { none }
+  if clause.runs and clause.holidays is none and span.lasts_a_week() { span.first } else { none }
 }
 
 // Within a season, each day is like the one a week later. That leaves only a few days on which the
@@ -154,13 +155,8 @@ fn season(wanted: [Bool], days: [Bool], period: Period, may_repeat: Bool = false
 
   core = try extent(wanted)
   needed = weekdays_of(wanted, period)
-  var room = whole_period(period)
-  for at, day in period.days {
-    if days[at] or not needed[day.weekday] { continue }
-    if core.has(at) { return none }
-    if at < core.first { room.first = at + 1 } else { room.last = min(room.last, at - 1) }
-  }
-
+  if not is_within(needed, weekdays_always_in(days, [core], period)) { return none }
+  room = room_around(core, needed, days, period)
   options = spans_around(core, room, if may_repeat { days } else { wanted }, period).map(span => {
     if not may_repeat {
       return Clause { runs: true, weekdays: needed, spans: [span] }
@@ -192,7 +188,7 @@ fn spans_around(core: Span, room: Span, ends: [Bool], period: Period) -> List<Sp
     + all_spans(firsts + month_firsts, [whole.last])
     + [whole]
 
-  spans.filter(span => span.size() >= week and room.has(span.first) and room.has(span.last))
+  spans.filter(span => span.lasts_a_week() and room.has(span.first) and room.has(span.last))
 }
 
 fn all_spans(firsts: [Size], lasts: [Size]) -> List<Span> {
@@ -218,11 +214,6 @@ fn ends_to_try(
   }
 
   ends
-}
-
-// From the first of these days to the last.
-fn extent(days: [Bool]) -> Span? {
-  Span { first: try days.find(true), last: try days.find_last_where(is_in => is_in) }
 }
 
 fn weekdays_of(days: [Bool], period: Period) -> Weekdays {

@@ -73,7 +73,7 @@ fn clause_text(clause: Clause, period: Period) -> Text {
     return weekdays_text(clause.weekdays)
   }
 
-  has_whole_week = clause.spans.any(span => span.size() >= 7)
+  has_whole_week = clause.spans.any(span => span.lasts_a_week())
   dates = match clause.holidays {
     some(name) if has_whole_week or clause.weekdays != daily => "during {name}"
     some(name) => "on {name}"
@@ -82,7 +82,7 @@ fn clause_text(clause: Clause, period: Period) -> Text {
 
   // "Runs in Jul–Aug" would leave a passenger asking on which days.
   is_long = if clause.holidays is none {
-    clause.spans.all(span => span.size() >= 7)
+    clause.spans.all(span => span.lasts_a_week())
   } else {
     has_whole_week
   }
