@@ -20,6 +20,10 @@ pub fn propose(
   claim every pair in result { all_name_truly(pair, sets) }
 
   var pairs = with_later_season(days, period)
+
+  // An overlap is only for days that can't be said as one season after another. It could save a few
+  // characters on others too, as "Saturdays in Nov–Dec; also Mon, Wed & Fri in Nov" does, but a
+  // passenger would then have to add two parts up to learn about November.
   if pairs.is_empty() { pairs = with_overlap(days, period) }
   for set in sets { pairs += with_holidays(days, period, set, to_beat) }
   pairs
@@ -62,7 +66,8 @@ fn with_later_season(days: [Bool], period: Period) -> List<List<Clause>> {
     if not days[start] { continue }
     earlier = List.filled_by(days.size, at => days[at] and at < start)
     later = List.filled_by(days.size, at => days[at] and at >= start)
-    if season(earlier, days, period) is some(a) and season(later, days, period) is some(b) {
+    if plain_season(earlier, days, period) is some(a)
+        and plain_season(later, days, period) is some(b) {
       pairs.push([a, b])
     }
 
@@ -87,15 +92,22 @@ fn with_overlap(days: [Bool], period: Period) -> List<List<Clause>> {
 
     longest = Clause { runs: true, weekdays, spans: [Span { first, last }] }
     later = left_by(longest, days, period)
-    if season(later, days, period) is some(b) {
+    if plain_season(later, days, period) is some(b) {
       earlier = left_by(b, days, period)
-      if season(earlier, days, period) is some(a) { pairs.push([a, b]) }
+      if plain_season(earlier, days, period) is some(a) { pairs.push([a, b]) }
     }
 
     if next is some(day) { weekdays[day.weekday] = false }
   }
 
   pairs
+}
+
+// One way to divide a train's days between a holiday set, on some weekdays, and a season.
+type Division {
+  holidays: Clause,
+  season_days: DaySet,
+  is_full: Bool,  // The holiday set takes all the days that it can.
 }
 
 fn with_holidays(
@@ -111,35 +123,54 @@ fn with_holidays(
   }
 
   var pairs = List<List<Clause>>()
-  whole_set = Clause { runs: true, spans: set.spans, holidays: set.name }
-  all_year = Clause { runs: true, spans: [whole_period(period)] }
-
-  // No pair with this set is shorter than "Runs daily; also on NAME".
-  if wording.score([all_year, whole_set], period) >= to_beat { return pairs }
-
-  possible = weekdays_always_in(days, set.spans, period)
-  widest = Clause { ..whole_set, weekdays: possible }
-  least = left_by(widest, days, period)
-  if least == days { return pairs }
-  shortest = season(least, days, period, may_repeat: true) else return pairs
-
-  // Fewer weekdays may be shorter to say, but they leave more days to the season.
-  for weekdays in patterns {
-    if not is_within(weekdays, possible) { continue }
-    holidays = Clause { ..widest, weekdays }
-    if wording.score([copy shortest, holidays], period) >= to_beat { break }
-    rest = left_by(holidays, days, period)
-    if rest != days and season(rest, days, period, may_repeat: true) is some(first) {
-      // After "Runs Sat & Sun", "also Wed & Sat" is neither what the set adds nor all that it has.
-      repeats =
-        first.spans == all_year.spans and have_shared_day(weekdays_of(rest, period), weekdays)
-      if not repeats or rest == least { pairs.push([first, holidays]) }
-    }
-
-    if rest == least { break }
+  for division in divisions(days, period, set, to_beat) {
+    season = season_with_repeats(division.season_days, days, period) else continue
+    if is_usual(division, season, period) { pairs.push([season, division.holidays]) }
   }
 
   pairs
+}
+
+// Returns the divisions that might score less than `to_beat`. The full one leaves least to the
+// season, but fewer or other weekdays may be shorter to say.
+fn divisions(days: [Bool], period: Period, set: HolidaySet, to_beat: Int) -> List<Division> {
+  claim every division in result {
+    division.holidays.holidays == set.name and division.holidays.spans == set.spans
+  }
+
+  // No pair with this set is shorter than "Runs daily; also on NAME".
+  whole_set = Clause { runs: true, spans: set.spans, holidays: set.name }
+  all_year = Clause { runs: true, spans: [whole_period(period)] }
+  if wording.score([all_year, whole_set], period) >= to_beat { return [] }
+
+  // The season always has to have the days that the set can't take, so none is shorter than theirs.
+  holiday_weekdays = weekdays_always_in(days, set.spans, period)
+  beyond_set = left_by(Clause { ..whole_set, weekdays: holiday_weekdays }, days, period)
+  if beyond_set == days { return [] }
+  shortest_season = season_with_repeats(beyond_set, days, period) else return []
+
+  // The patterns only get longer, so none after a full division can do better.
+  var found = List<Division>()
+  for weekdays in patterns {
+    if not is_within(weekdays, holiday_weekdays) { continue }
+    holidays = Clause { ..whole_set, weekdays }
+    if wording.score([copy shortest_season, holidays], period) >= to_beat { break }
+
+    season_days = left_by(holidays, days, period)
+    is_full = season_days == beyond_set
+    if season_days != days { found.push(Division { holidays, season_days, is_full }) }
+    if is_full { break }
+  }
+
+  found
+}
+
+// After a pattern that holds all year, a holiday set has the weekdays that it adds, or all that the
+// train runs on. After "Runs Sat & Sun", "also Wed & Sat" is neither.
+fn is_usual(division: Division, season: Clause, period: Period) -> Bool {
+  division.is_full
+    or season.spans != [whole_period(period)]
+    or not have_shared_day(weekdays_of(division.season_days, period), division.holidays.weekdays)
 }
 
 fn left_by(clause: Clause, days: [Bool], period: Period) -> DaySet {
@@ -147,35 +178,55 @@ fn left_by(clause: Clause, days: [Bool], period: Period) -> DaySet {
   List.filled_by(days.size, at => days[at] and not covered[at])
 }
 
-// Returns the shortest way to say the `wanted` days as a weekly pattern in a season, with no day on
-// which the train doesn't run. With `may_repeat`, the other part's days can give it a shorter date
-// or pattern.
-fn season(wanted: [Bool], days: [Bool], period: Period, may_repeat: Bool = false) -> Clause? {
-  claim if result is some(clause) { clause.holidays is none }
+// What a season has to have, and how far it can reach without a day on which the train doesn't run.
+type Bounds { weekdays: Weekdays, core: Span, room: Span }
 
+// Returns none unless one weekly pattern can have all the `wanted` days, and only running `days`.
+fn bounds_of(wanted: [Bool], days: [Bool], period: Period) -> Bounds? {
   core = try extent(wanted)
-  needed = weekdays_of(wanted, period)
-  if not is_within(needed, weekdays_always_in(days, [core], period)) { return none }
-  room = room_around(core, needed, days, period)
-  options = spans_around(core, room, if may_repeat { days } else { wanted }, period).map(span => {
-    if not may_repeat {
-      return Clause { runs: true, weekdays: needed, spans: [span] }
-    }
-
-    possible = weekdays_always_in(days, [span], period)
-    weekdays = patterns.first_where(each => is_within(needed, each) and is_within(each, possible))
-      else panic("within the room, the needed weekdays are possible")
-
-    Clause { runs: true, weekdays, spans: [span] }
-  })
-
-  options.min_by(clause => wording.score([clause], period))
+  weekdays = weekdays_of(wanted, period)
+  if not is_within(weekdays, weekdays_always_in(days, [core], period)) { return none }
+  Bounds { weekdays, core, room: room_around(core, weekdays, days, period) }
 }
 
-// Returns the seasons that have `core` and lie within `room`, apart from those that a smaller one
-// says as briefly. They go from one of `ends` to another, or are whole months, or reach an end of
-// the period.
-fn spans_around(core: Span, room: Span, ends: [Bool], period: Period) -> List<Span> {
+// Returns the shortest season for the `wanted` days that has only their weekdays and dates. This is
+// for use beside another season, where borrowing from that one would turn "Mon–Fri; also Saturdays
+// in Jul–Aug" into "also Thu–Sat in Jul–Aug".
+fn plain_season(wanted: [Bool], days: [Bool], period: Period) -> Clause? {
+  claim if result is some(clause) { clause.holidays is none }
+
+  bounds = try bounds_of(wanted, days, period)
+  spans_within(bounds, wanted, period)
+    .map(span => Clause { runs: true, weekdays: bounds.weekdays, spans: [span] })
+    .min_by(clause => wording.score([clause], period))
+}
+
+// Returns the shortest season for the `wanted` days, which may repeat the train's other days. This
+// is for use beside a holiday set. Holidays fall inside a season as a matter of course, so they may
+// hide its real first day, its last, or one of its weekdays.
+fn season_with_repeats(wanted: [Bool], days: [Bool], period: Period) -> Clause? {
+  claim if result is some(clause) { clause.holidays is none }
+
+  bounds = try bounds_of(wanted, days, period)
+  spans_within(bounds, days, period)
+    .map(span => {
+      weekdays = shortest_pattern(bounds.weekdays, weekdays_always_in(days, [span], period))
+      Clause { runs: true, weekdays, spans: [span] }
+    })
+    .min_by(clause => wording.score([clause], period))
+}
+
+fn shortest_pattern(needed: Weekdays, allowed: Weekdays) -> Weekdays {
+  patterns.first_where(each => is_within(needed, each) and is_within(each, allowed))
+    else panic("within a season's room, its own weekdays are allowed")
+}
+
+// Returns the spans that a season could have, apart from those that a smaller one says as briefly.
+// They go from one of `ends` to another, or are whole months, or reach an end of the period. The
+// search makes do with the three that `corrections.shortest_to_say` tries, since it stretches
+// many more spans for each train and doesn't promise the shortest.
+fn spans_within(bounds: Bounds, ends: [Bool], period: Period) -> List<Span> {
+  (core, room) = (bounds.core, bounds.room)
   firsts = ends_to_try(core.first, room.first, core.last, period, at => ends[at])
   lasts = ends_to_try(core.last, room.last, core.first, period, at => ends[at])
   month_firsts =
