@@ -1,8 +1,9 @@
 import server/scenarios { CommandResult, run_command }
 import ./main { refusal, run_after, with_tool }
+import ./mistakes { Mistake }
 import ./sample_pages { above_key, first_edition }
 import ./samples { period_line }
-import ./timetables { Mistake, NameStem, parse, trains_in }
+import ./timetables { NameStem, parse, trains_in }
 
 // Which names are the same.
 

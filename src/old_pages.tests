@@ -1,12 +1,14 @@
+import unicode
 import server/scenarios { CommandResult }
 import ./main { refusal, run_after, with_tool }
+import ./mistakes { Mistake }
 import ./report
 import ./sample_pages { above_key, how_to_read, page_of, validity }
 import ./samples { dates_of, period_line, year_2027 }
 import ./timetables { Timetable }
 
 // Each train with its symbol and dates, or why the page is refused.
-fn outcome(page: [u8]) -> Text {
+pub fn outcome(page: [u8]) -> Text {
   period = year_2027()
   edition = parse(page, period) catch e { return "line {e.line_number}: {e.message}" }
   edition.trains
@@ -47,12 +49,6 @@ test "a page is read with its own key, whatever its line ends" {
     """
 }
 
-test "a page may have no trains, or columns that don't line up" {
-  expect outcome(page_of("")) == ""
-  expect outcome(page_of("1  A  Runs 1 Jan\nIC  22    AB  Does not run\n"))
-    == "1|A|2027-01-01\nIC  22|AB|"
-}
-
 test "a page that's cut short anywhere is refused" {
   page = each(page_of(sample_rows, sample_key), third_edition()).replace("\n", each("\n", "\r\n"))
   for size in 0..page.size {
@@ -80,23 +76,6 @@ test "what isn't a page is refused" {
     == "line 1: the line has a character that can't be printed"
 }
 
-test "a row needs a name, a symbol and a footnote that the page's key explains" {
-  row = each(
-    "1 A  Runs daily",
-    "1  A Runs daily",
-    "1  a  Runs daily",
-    "1  A  not 5 May",
-    "\u{200b}  A  Runs daily",
-    "A  Runs daily",
-    "1  A",
-  )
-  expect outcome(page_of("{row}\n")) == "line 1: expected a train, its symbol and its footnote"
-
-  footnote = each("Runs on public holidays", "Runs 29 Feb", "Runs sometimes")
-  expect outcome(page_of("1  A  Runs daily\n2  B  {footnote}\n"))
-    == "line 2: the footnote can't be read with the page's key"
-}
-
 test "the key needs each set's name once, and its dates" {
   expect outcome(page_of("", each("fair\n", "fair: \n", ": 1 Jan\n", "fair: 1 Dec\n")))
     == "line 4: expected a holiday set and its dates"
@@ -110,59 +89,6 @@ test "a page that disagrees with itself is refused" {
     == "line 3: B stands for other dates on line 2"
   expect outcome(page_of("1  A  Runs 1, 2 Jan\n2  B  Runs 1–2 Jan\n"))
     == "line 2: the same dates have another symbol on line 1"
-}
-
-test "a name that looks like the rest of a row ends where the columns and the key say" {
-  key = "x  B  Runs 1 Jan: 3 Jul\n"
-  expect outcome(page_of("1  A  Runs 2 Jan  A  Runs 1 Jan\n")) == "1  A  Runs 2 Jan|A|2027-01-01"
-  expect outcome(page_of("1  A  Runs on x  B  Runs 1 Jan\n", key)) == "1|A|2027-07-03"
-
-  rows = """
-    1  A  Runs on x  B  Runs 1 Jan
-    東京             A  Runs on x  B  Runs 1 Jan
-
-    """
-
-  expect outcome(page_of(rows, key)) == "1  A  Runs on x|B|2027-01-01\n東京|A|2027-07-03"
-  expect outcome(page_of(rows)) == "line 2: the footnote can't be read with the page's key"
-}
-
-test "a train whose name looks like a row keeps its symbol" with scenarios {
-  previous =
-    "\u{feff}" + page_of("x  A  Runs daily  A  Runs 1 Mar\n7                 B  Runs 2 Mar\n")
-  input = "{period_line}train 7: 2027-03-02\ntrain x  A  Runs daily: 2027-03-01\n"
-  stdout = """
-    7                 B  Runs 2 Mar
-    x  A  Runs daily  A  Runs 1 Mar
-
-    Edition 2. {above_key}
-
-    Changes since edition 1:
-    No train has changed.
-    Symbols no longer in use: none
-
-    """
-
-  with_tool(() => {
-    expect run_after(previous, input) == CommandResult { stdout }
-  })
-}
-
-test "a page isn't taken for another when the key to such a name is cut off" {
-  expect outcome(page_of("1  A  Runs on x  B  Runs 1 Jan\n"))
-    == "line 1: it isn't clear where the train's name ends"
-}
-
-// These trains may be "1" and "2", or "1  A  Runs on x" and "2  B  Runs on y".
-test "a page that can be read in two ways is refused" {
-  rows = """
-    1  A  Runs on x  A  Runs daily; not on y  B  Runs daily
-    2  B  Runs on y  B  Runs daily; not on x  A  Runs daily
-
-    """
-
-  key = "x  A  Runs daily: 1–3 Jul\ny  B  Runs daily: 3–5 Jul\n"
-  expect outcome(page_of(rows, key)) == "line 1: it isn't clear where the train's name ends"
 }
 
 const name_pieces: List<Text> = [

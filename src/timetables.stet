@@ -7,13 +7,12 @@
 import time { Date }
 import unicode
 import ./holidays { HolidaySet }
+import ./mistakes { Mistake }
 import ./names
 import ./periods { DaySet, Period }
 
 pub data Train { name: Text, days: DaySet }
 pub data Timetable { period: Period, holidays: List<HolidaySet>, trains: List<Train> }
-
-pub data Mistake { line_number: Int, message: Text }
 
 // A heading with a colon after it, and the dates that follow, up to the next heading.
 type Entry { line_number: Int, keyword: Str, name: Str, ranges: List<Range> }
