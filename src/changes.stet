@@ -2,7 +2,7 @@
 import ./clauses { spans_of }
 import ./editions { PrintedTrain, has_each_train_once, is_same_train }
 import ./names
-import ./periods { Period }
+import ./periods { DaySet, Period }
 import ./reading
 import ./wording
 
@@ -11,8 +11,17 @@ pub type Change =
   | altered(name: Text, Alteration)
   | withdrawn(name: Text, symbol: Text)
 
-// The gains and losses are dates in the key's words, or none if there aren't any.
-pub data Alteration { old_symbol: Text, new_symbol: Text, gains: Text?, losses: Text? }
+// The gains or the losses are none if there aren't any.
+pub data Alteration { old_symbol: Text, new_symbol: Text, gains: DateList?, losses: DateList? }
+
+// Some days, and their dates in the key's words.
+pub data DateList { days: DaySet, text: Text }
+
+pub fn Change.name(self) -> Str {
+  match self {
+    :added(name, _) | :altered(name, _) | :withdrawn(name, _) => name
+  }
+}
 
 // No new, changed or withdrawn train goes unlisted, and nothing else is listed.
 pub spec fn are_changes(
@@ -89,14 +98,16 @@ spec fn leads(how: Alteration, was: PrintedTrain, now: PrintedTrain, period: Per
     }
 }
 
-// If there are words at all, they read back as at least one date.
-spec fn has_dates(words: Text?, period: Period) -> Bool {
-  dates = words else return true
-  reading.read_dates(dates, period) is some(days) and days.has(true)
+// If there's a list at all, its words read back as its days, and it has at least one.
+spec fn has_dates(dates: DateList?, period: Period) -> Bool {
+  list = dates else return true
+  reading.read_dates(list.text, period) == list.days and list.days.has(true)
 }
 
-spec fn says(words: Text?, at: Int, period: Period) -> Bool {
-  words is some(dates) and reading.read_dates(dates, period) is some(days) and days.get(at) == true
+spec fn says(dates: DateList?, at: Int, period: Period) -> Bool {
+  dates is some(list)
+    and reading.read_dates(list.text, period) is some(days)
+    and days.get(at) == true
 }
 
 pub fn between(earlier: [PrintedTrain], later: [PrintedTrain], period: Period) -> List<Change> {
@@ -154,7 +165,7 @@ fn alteration(was: PrintedTrain, now: PrintedTrain, period: Period) -> Alteratio
   }
 }
 
-fn dates_only_in(days: [Bool], other: [Bool], period: Period) -> Text? {
+fn dates_only_in(days: [Bool], other: [Bool], period: Period) -> DateList? {
   require days.size == period.size(), other.size == period.size()
 
   claim every at in 0..days.size { says(result, at, period) == (days[at] and not other[at]) }
@@ -162,12 +173,12 @@ fn dates_only_in(days: [Bool], other: [Bool], period: Period) -> Text? {
 
   difference = List.filled_by(period.size(), at => days[at] and not other[at])
   if not difference.has(true) { return none }
-  dates = wording.spans_text(spans_of(difference), period)
+  text = wording.spans_text(spans_of(difference), period)
 
   // As with a footnote, the words aren't proved, so they're read back.
-  if reading.read_dates(dates, period) != difference {
+  if reading.read_dates(text, period) != difference {
     panic("a train's gains or losses don't read back as their dates")
   }
 
-  dates
+  DateList { days: difference, text }
 }

@@ -1,13 +1,14 @@
 import server/scenarios { CommandResult }
-import ./clauses { Clause, running_days }
 import ./main { run_after, with_tool }
 import ./sample_pages { above_key, first_edition }
-import ./samples { DrawnPeriod, spans, year_2027 }
+import ./samples { DrawnPeriod, days_in, year_2027 }
 
 fn printed(name: Str, symbol: Str, dates: Str) -> PrintedTrain {
-  period = year_2027()
-  days = running_days([Clause { runs: true, spans: spans(period, dates) }], period)
-  PrintedTrain { name, symbol, days }
+  PrintedTrain { name, symbol, days: days_in(year_2027(), dates) }
+}
+
+pub fn date_list(text: Str, dates: Str) -> DateList {
+  DateList { days: days_in(year_2027(), dates), text }
 }
 
 test "new and changed trains come in the later order, and withdrawn ones in the earlier order" {
@@ -27,13 +28,18 @@ test "new and changed trains come in the later order, and withdrawn ones in the 
   ]
 
   expected: List<Change> = [
-    :altered("3", Alteration { old_symbol: "C", new_symbol: "A", gains: "1 Jan", losses: none }),
+    :altered("3", Alteration {
+      old_symbol: "C",
+      new_symbol: "A",
+      gains: date_list("1 Jan", "2027-01-01"),
+      losses: none,
+    }),
     :added("4", "C"),
     :altered("ic  1", Alteration {
       old_symbol: "B",
       new_symbol: "D",
-      gains: "in Feb",
-      losses: "12–13 Jun",
+      gains: date_list("in Feb", "2027-02-01..2027-02-28"),
+      losses: date_list("12–13 Jun", "2027-06-12..2027-06-13"),
     }),
     :withdrawn("9", "A"),
     :withdrawn("8", "A"),
@@ -61,8 +67,8 @@ test "any gains and losses lead from the old dates to the new, in any period" (
   was = switching_at(old_switches, period)
   now = switching_at(new_switches, period)
   change = alteration(was, now, period)
-  gains = reading.read_dates(change.gains else "", period) else period.no_days()
-  losses = reading.read_dates(change.losses else "", period) else period.no_days()
+  gains = reading.read_dates(change.gains?.text else "", period) else period.no_days()
+  losses = reading.read_dates(change.losses?.text else "", period) else period.no_days()
   expect List.filled_by(period.size(), at => (was.days[at] or gains[at]) and not losses[at])
     == now.days
 }

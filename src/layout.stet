@@ -53,8 +53,8 @@ spec fn change_words(change: Change) -> [u8] {
       + alteration.old_symbol.bytes
       + " is now ".bytes
       + alteration.new_symbol.bytes
-      + (if alteration.gains is some(dates) { "; gains ".bytes + dates.bytes } else { [] })
-      + (if alteration.losses is some(dates) { "; loses ".bytes + dates.bytes } else { [] })
+      + (if alteration.gains is some(dates) { "; gains ".bytes + dates.text.bytes } else { [] })
+      + (if alteration.losses is some(dates) { "; loses ".bytes + dates.text.bytes } else { [] })
   }
 }
 
@@ -134,8 +134,8 @@ fn change_line(change: Change) -> Text {
     :withdrawn(name, symbol) => "{name}: withdrawn, was {symbol}"
     :altered(name, alteration) => {
       var line = "{name}: {alteration.old_symbol} is now {alteration.new_symbol}"
-      if alteration.gains is some(dates) { line.add("; gains {dates}") }
-      if alteration.losses is some(dates) { line.add("; loses {dates}") }
+      if alteration.gains is some(dates) { line.add("; gains {dates.text}") }
+      if alteration.losses is some(dates) { line.add("; loses {dates.text}") }
       line
     }
   }

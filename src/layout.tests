@@ -1,4 +1,4 @@
-import ./changes { Alteration }
+import ./changes { Alteration, date_list }
 import ./editions { Edition }
 import ./footnotes { Footnote }
 import ./sample_pages { above_key }
@@ -35,7 +35,13 @@ fn tenth_edition(all_changes: [Change], retired: [Text]) -> Text {
 }
 
 test "a later edition has its number, and ends with its changes" {
-  both = Alteration { old_symbol: "B", new_symbol: "E", gains: "5 May", losses: "12–13 Jun" }
+  both = Alteration {
+    old_symbol: "B",
+    new_symbol: "E",
+    gains: date_list("5 May", "2027-05-05"),
+    losses: date_list("12–13 Jun", "2027-06-12..2027-06-13"),
+  }
+
   all_changes: List<Change> = [
     :added("1", "D"),
     :altered("2", both),

@@ -1,6 +1,6 @@
 // Reads a page that the program printed earlier, from nothing but what's on it.
 import big
-import ./changes { positions_by_name }
+import ./changes { Alteration, Change, DateList, positions_by_name }
 import ./editions { Edition, PrintedTrain, agree, has_each_train_once, is_consistent, shows }
 import ./holidays { HolidaySet }
 import ./layout
@@ -14,7 +14,7 @@ import ./symbols
 pub fn parse(bytes: [u8], period: Period) -> Edition {
   claim if succeeds { is_consistent(result) and has_each_train_once(result.trains) }
   claim if succeeds {
-    any read_changes(_, _, _, _) returned ending { bears_out(result, ending.0) }
+    any read_ending(_, _, _, _) returned ending { bears_out(result, ending.changes) }
   }
 
   lines = split_lines(bytes)
@@ -23,13 +23,13 @@ pub fn parse(bytes: [u8], period: Period) -> Edition {
   expect_line(lines, rows_end + 2, layout.how_to_read)
   key_end = end_of_part(lines, rows_end + 3)
   sets = read_key(lines, rows_end + 3, key_end, period)
-  (listed, retired) = read_changes(lines, key_end, number, period)
+  ending = read_ending(lines, key_end, number, period)
 
   trains = old_rows.read(lines[..rows_end], number.to_int() == 1, sets, period)
   check_trains(trains)
-  check_retired(retired, lines.size - 1, trains)
-  edition = Edition { number, trains, retired }
-  check_changes(listed, edition)
+  check_retired(ending.retired, lines.size - 1, trains)
+  edition = Edition { number, trains, retired: ending.retired }
+  check_changes(ending.changes, ending.changes_at, edition)
   edition
 }
 
@@ -112,35 +112,26 @@ fn split_name(line: Str) -> (Str, Str)? {
   (name, try rest)
 }
 
-// What a line about a change says. A new train had no symbol, and a withdrawn one has none now.
-type ListedChange {
-  at: Int,
-  name: Text,
-  was: Text?,
-  now: Text?,
-  gains: DaySet = [],
-  losses: DaySet = [],
+// All that follows the key. A first edition has no changes, and lists no symbols.
+type Ending {
+  changes: List<Change>,
+  changes_at: Size,  // The position of the first change's line.
+  retired: List<Text>,
 }
 
-// Reads all that follows the key, and returns the changes and the symbols that are no longer in
-// use.
-fn read_changes(
-  lines: [Str],
-  key_end: Int,
-  number: big.Integer,
-  period: Period,
-) -> (List<ListedChange>, List<Text>) {
+fn read_ending(lines: [Str], key_end: Int, number: big.Integer, period: Period) -> Ending {
   if number.to_int() == 1 {
     if key_end < lines.size {
       fail mistake(key_end, "expected the page to end after its key")
     }
 
-    return ([], [])
+    return Ending { changes: [], changes_at: key_end, retired: [] }
   }
 
   expect_line(lines, key_end + 1, layout.changes_heading(number))
-  var at = key_end + 2, changes = List<ListedChange>()
-  while read_change(line_at(lines, at), at, period) is some(change) {
+  changes_at = key_end + 2
+  var at = changes_at, changes = List<Change>()
+  while read_change(line_at(lines, at), period) is some(change) {
     changes.push(change)
     at += 1
   }
@@ -157,31 +148,30 @@ fn read_changes(
     fail mistake(at + 1, "expected the page to end after its changes")
   }
 
-  (changes, retired)
+  Ending { changes, changes_at, retired }
 }
 
-fn read_change(line: Str, at: Int, period: Period) -> ListedChange? {
+fn read_change(line: Str, period: Period) -> Change? {
   (name, change) = try split_name(line)
-  if change.strip_prefix("new, ") is some(now) {
-    return ListedChange { at, name, was: none, now: try read_symbol(now) }
-  }
-
-  if change.strip_prefix("withdrawn, was ") is some(was) {
-    return ListedChange { at, name, was: try read_symbol(was), now: none }
+  if change.strip_prefix("new, ") is some(symbol) { return :added(name, try read_symbol(symbol)) }
+  if change.strip_prefix("withdrawn, was ") is some(symbol) {
+    return :withdrawn(name, try read_symbol(symbol))
   }
 
   (before_losses, losses) = change.cut_text("; loses ")
   (both_symbols, gains) = before_losses.cut_text("; gains ")
   (was, now) = both_symbols.cut_text(" is now ")
   if gains is none and losses is none { return none }
-  ListedChange {
-    at,
-    name,
-    was: try read_symbol(was),
-    now: try read_symbol(try now),
-    gains: if gains is some(dates) { try reading.read_dates(dates, period) } else { [] },
-    losses: if losses is some(dates) { try reading.read_dates(dates, period) } else { [] },
-  }
+  :altered(name, Alteration {
+    old_symbol: try read_symbol(was),
+    new_symbol: try read_symbol(try now),
+    gains: if gains is some(text) { try read_date_list(text, period) } else { none },
+    losses: if losses is some(text) { try read_date_list(text, period) } else { none },
+  })
+}
+
+fn read_date_list(text: Str, period: Period) -> DateList? {
+  DateList { days: try reading.read_dates(text, period), text }
 }
 
 fn read_symbol(text: Str) -> Text? {
@@ -238,36 +228,41 @@ fn check_retired(retired: [Text], retired_at: Int, trains: [PrintedTrain]) {
   }
 }
 
-// No train is listed twice, each is in the rows as its change says, and its old symbol is still on
-// the page.
-spec fn bears_out(edition: Edition, changes: [ListedChange]) -> Bool {
+// No train is listed twice, and the rest of the page agrees with each change.
+spec fn bears_out(edition: Edition, changes: [Change]) -> Bool {
   every i, change in changes {
-    (every j in 0..i { names.key(changes[j].name) != names.key(change.name) })
-      and fits_rows(change, edition.trains)
-      and if change.was is some(symbol) { shows(edition, symbol) }
+    (every j in 0..i { names.key(changes[j].name()) != names.key(change.name()) })
+      and fits(change, edition)
   }
 }
 
-spec fn fits_rows(change: ListedChange, trains: [PrintedTrain]) -> Bool {
-  if change.now is none {
-    return every train in trains { names.key(train.name) != names.key(change.name) }
-  }
-
-  any train in trains {
-    names.key(train.name) == names.key(change.name) and fits(change, train)
+// The train is in the rows as its change says, and its old symbol is still on the page.
+spec fn fits(change: Change, edition: Edition) -> Bool {
+  match change {
+    :added(name, symbol) => any train in edition.trains {
+      names.key(train.name) == names.key(name) and train.symbol == symbol
+    }
+    :altered(name, how) => shows(edition, how.old_symbol) and any train in edition.trains {
+      names.key(train.name) == names.key(name)
+        and train.symbol == how.new_symbol
+        and fits_dates(how, train.days)
+    }
+    :withdrawn(name, symbol) => shows(edition, symbol)
+      and every train in edition.trains { names.key(train.name) != names.key(name) }
   }
 }
 
-// The row has the change's symbol, all its gains and none of its losses.
-spec fn fits(change: ListedChange, train: PrintedTrain) -> Bool {
-  change.now == train.symbol and every at, runs in train.days {
-    (if change.gains.get(at) == true { runs }) and if change.losses.get(at) == true { not runs }
+// The days have all the gains and none of the losses.
+spec fn fits_dates(how: Alteration, days: [Bool]) -> Bool {
+  every at, runs in days {
+    (if how.gains is some(gains) and gains.days.get(at) == true { runs })
+      and if how.losses is some(losses) and losses.days.get(at) == true { not runs }
   }
 }
 
 // A page that has lost a row, or a symbol on its last line, would let that symbol go to other
 // dates.
-fn check_changes(changes: [ListedChange], edition: Edition) {
+fn check_changes(changes: [Change], changes_at: Size, edition: Edition) {
   proved require has_each_train_once(edition.trains)
 
   claim succeeds == bears_out(edition, changes)
@@ -277,38 +272,63 @@ fn check_changes(changes: [ListedChange], edition: Edition) {
   var listed = Map<Text, Int>()
   for index, change in changes {
     invariant bears_out(edition, changes[..index])
-    invariant every i in 0..index { listed.has(names.key(changes[i].name)) }
+    invariant every i in 0..index { listed.has(names.key(changes[i].name())) }
     invariant every key, _ in listed {
-      any i in 0..index { names.key(changes[i].name) == key }
+      any i in 0..index { names.key(changes[i].name()) == key }
     }
 
-    key = names.key(change.name)
+    at = changes_at + index
+    key = names.key(change.name())
     if listed.get(key) is some(earlier) {
-      fail mistake(change.at, "\"{change.name}\" is also on line {earlier + 1}")
+      fail mistake(at, "\"{change.name()}\" is also on line {earlier + 1}")
     }
 
-    listed[key] = change.at
+    listed[key] = at
     match rows.get(key) {
-      some(row) => check_row(change, edition.trains[row], row)
-      none => if change.now is not none { fail mistake(change.at, "\"{change.name}\" has no row") }
+      some(row) => check_row(change, at, edition.trains[row], row)
+      none => if change is not :withdrawn(_, _) {
+        fail mistake(at, "\"{change.name()}\" has no row")
+      }
     }
 
-    if change.was is some(symbol) and not shown.has(symbol) {
-      fail mistake(change.at, "{symbol} is neither in a row nor on the last line")
+    if old_symbol(change) is some(symbol) and not shown.has(symbol) {
+      fail mistake(at, "{symbol} is neither in a row nor on the last line")
     }
   }
 }
 
-fn check_row(change: ListedChange, train: PrintedTrain, row: Int) {
-  claim succeeds == fits(change, train)
-
-  if change.now != train.symbol {
-    fail mistake(change.at, "\"{change.name}\" has {train.symbol} on line {row + 1}")
+// The change is on the line at `at`, and its train on the one at `row`.
+fn check_row(change: Change, at: Int, train: PrintedTrain, row: Int) {
+  claim succeeds == match change {
+    :added(_, symbol) => train.symbol == symbol
+    :altered(_, how) => train.symbol == how.new_symbol and fits_dates(how, train.days)
+    :withdrawn(_, _) => false
   }
 
-  for at, runs in train.days {
-    if (if runs { change.losses } else { change.gains }).get(at) == true {
-      fail mistake(change.at, "these gains and losses don't fit the dates on line {row + 1}")
+  if new_symbol(change) != train.symbol {
+    fail mistake(at, "\"{change.name()}\" has {train.symbol} on line {row + 1}")
+  }
+
+  :altered(_, how) = change else return
+  for day, runs in train.days {
+    if (if runs { how.losses } else { how.gains }) is some(ruled_out) and ruled_out.days[day] {
+      fail mistake(at, "these gains and losses don't fit the dates on line {row + 1}")
     }
+  }
+}
+
+fn old_symbol(change: Change) -> Str? {
+  match change {
+    :added(_, _) => none
+    :altered(_, how) => how.old_symbol
+    :withdrawn(_, symbol) => symbol
+  }
+}
+
+fn new_symbol(change: Change) -> Str? {
+  match change {
+    :added(_, symbol) => symbol
+    :altered(_, how) => how.new_symbol
+    :withdrawn(_, _) => none
   }
 }

@@ -1,6 +1,6 @@
 // Helpers that the tests share.
 import time { Date }
-import ./clauses { Span, Weekdays, weekdays_where }
+import ./clauses { Clause, Span, Weekdays, running_days, weekdays_where }
 import ./holidays { HolidaySet }
 import ./periods { DaySet, Period }
 
@@ -39,6 +39,10 @@ pub fn span(period: Period, text: Str) -> Span {
 
 pub fn spans(period: Period, text: Str) -> List<Span> {
   text.words().map(word => span(period, word))
+}
+
+pub fn days_in(period: Period, text: Str) -> DaySet {
+  running_days([Clause { runs: true, spans: spans(period, text) }], period)
 }
 
 pub const school_holidays = "2026-12-19..2027-01-03 2027-02-20..2027-02-28 2027-04-24..2027-05-09 2027-07-17..2027-08-29 2027-10-16..2027-10-24"
