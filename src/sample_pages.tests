@@ -38,3 +38,26 @@ pub const second_edition = """
   Symbols no longer in use: B, C
 
   """
+
+pub const sample_rows = """
+  IC 1521                   A  Runs 5 May
+  the 08:15                 B  Runs on the 10:30 fair; also 1 Jan
+  Liège                     C  Does not run
+  Symbols no longer in use  A  Runs Wednesdays 3–9 May
+
+  """
+
+pub const sample_key = "the 10:30 fair: 3, 10 Jul\n"
+
+const sample_changes = """
+  Symbols no longer in use: new, A
+  the 08:15: D is now B; gains 1 Jan; loses in Feb, 3, 10 Mar
+  Liège: AA is now C; loses 5 May
+  No train has changed.: withdrawn, was E
+
+  """
+
+pub fn third_edition(changes: Str = sample_changes, retired: Str = "D, E, AA") -> Text {
+  "{sample_rows}\nEdition 3. {above_key}\n{sample_key}\n"
+    + "Changes since edition 2:\n{changes}Symbols no longer in use: {retired}\n"
+}
