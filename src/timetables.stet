@@ -58,17 +58,6 @@ spec fn has_sets_of(sets: [HolidaySet], entries: [Entry], period: Period) -> Boo
   }
 }
 
-spec fn is_printable(name: Str) -> Bool { not name.chars.any(c => c.is_unsafe_to_print()) }
-
-// Some part of the name is written as YYYY-MM-DD, whether or not there's such a day.
-spec fn has_date(name: Str) -> Bool {
-  any start in 0..name.size - 9 {
-    every at in start..start + 10 {
-      if at - start is 4 | 7 { name[at] == '-' } else { '0' <= name[at] <= '9' }
-    }
-  }
-}
-
 pub fn parse(text: Str) -> Timetable {
   claim if succeeds {
     are_trains_of(result.trains, parse_entries(text), result.period)
@@ -80,27 +69,9 @@ pub fn parse(text: Str) -> Timetable {
 
   claim if succeeds { holidays.have_distinct_names(result.holidays) }
 
-  // A name is printed as given, so it mustn't be able to break a line of the page.
   claim if succeeds {
-    every train in result.trains { is_printable(train.name) }
-  }
-
-  claim if succeeds {
-    every set in result.holidays { is_printable(set.name) }
-  }
-
-  // No footnote has a gap like those between the columns, so a row can be read in only one way.
-  claim if succeeds {
-    every set in result.holidays { not set.name.contains("  ") }
-  }
-
-  // A date in a name would be lost to its train or its holiday set.
-  claim if succeeds {
-    every train in result.trains { not has_date(train.name) }
-  }
-
-  claim if succeeds {
-    every set in result.holidays { not has_date(set.name) }
+    (every train in result.trains { names.suits_train(train.name) })
+      and every set in result.holidays { names.suits_holiday_set(set.name) }
   }
 
   entries = parse_entries(text)
@@ -116,11 +87,8 @@ pub fn parse(text: Str) -> Timetable {
 
     entry = entries[index]
     match entry.keyword {
-      "train" => trains.push(Train {
-        name: new_name(entry, edit train_names),
-        days: running_days(entry, period),
-      })
-      "holidays" => sets.push(holiday_set(entry, edit set_names, period))
+      "train" => trains.push(new_train(entry, edit train_names, period))
+      "holidays" => sets.push(new_holiday_set(entry, edit set_names, period))
       "period" => fail entry.mistake("there's already a period")
       else => fail entry.mistake("expected \"train NAME:\" or \"holidays NAME:\"")
     }
@@ -175,7 +143,7 @@ fn parse_entries(text: Str) -> List<Entry> {
     (before_colon, after_colon) = line.cut_last(':')
     if after_colon is not none {
       (keyword, name) = split_heading(before_colon)
-      check_colons(name, line_number)
+      names.check_colons(name) catch bad { fail Mistake { line_number, message: bad.message } }
       entries.push(Entry { line_number, keyword, name, ranges: [] })
       colon_comment = none
     }
@@ -207,29 +175,6 @@ fn is_line_break(c: Char) -> Bool {
   c is '\r' | '\u{b}' | '\u{c}' | '\u{85}' | '\u{2028}' | '\u{2029}'
 }
 
-// A heading ends at its line's last colon. If the planner meant an earlier one, as in "train 1:
-// daily except: 2027-01-05", what's between the two would pass for part of the name.
-fn check_colons(name: Str, line_number: Int) {
-  shape = shape_of(name)
-  (_, some(after_colon)) = shape.cut(':') else return
-
-  // A date may be mistyped, so this only looks for a year and a month.
-  if after_colon.contains("0000-00-") {
-    fail Mistake { line_number, message: "there's another \":\" after the dates" }
-  }
-
-  // A time has one or two digits before its colon, and two after it.
-  if shape.contains("000:") or shape.contains(":000") or shape.replace("0:00", "").has(':') {
-    message = "there's a second \":\", and a name can only have one in a time such as 08:15"
-    fail Mistake { line_number, message }
-  }
-}
-
-// Writes every digit as 0.
-fn shape_of(name: Str) -> List<u8> {
-  name.bytes.map(byte => if byte.is_digit() { '0' } else { byte })
-}
-
 const separators = ascii_set(" \t,")
 
 fn parse_range(word: Str, line_number: Int) -> Range {
@@ -255,45 +200,21 @@ fn parse_period(entries: [Entry]) -> Period {
   Period.between(range.first, range.last) catch problem { fail entry.mistake(problem.message) }
 }
 
-fn new_name(entry: Entry, edit taken: Set<Text>) -> Text {
-  claim if succeeds { not has_date(entry.name) }
-
-  key = names.key(entry.name)
-  if key.is_empty() {
-    fail entry.mistake("expected a name after \"{entry.keyword}\"")
-  }
-
-  if entry.name.chars.any(c => c.is_unsafe_to_print()) {
-    fail entry.mistake("the name has a character that can't be printed")
-  }
-
-  if shape_of(entry.name).contains("0000-00-00") {
-    fail entry.mistake("the name has a date in it, so a \":\" may be missing")
-  }
-
-  if not taken.add(key) { fail entry.mistake("\"{entry.name}\" is listed twice") }
-
-  entry.name
+fn new_train(entry: Entry, edit taken: Set<Text>, period: Period) -> Train {
+  names.add_train(entry.name, edit taken) catch bad { fail entry.mistake(bad.message) }
+  Train { name: entry.name, days: listed_days(entry, period) }
 }
 
 // The same list of holidays may serve several timetables, so its dates can lie outside the period.
-fn holiday_set(entry: Entry, edit taken: Set<Text>, period: Period) -> HolidaySet {
+fn new_holiday_set(entry: Entry, edit taken: Set<Text>, period: Period) -> HolidaySet {
   claim if succeeds { is_set_of(result, entry, period) }
 
-  name = new_name(entry, edit taken)
-  if name.has(';') {
-    fail entry.mistake("the name has a \";\", which would split a footnote")
-  }
-
-  if name.contains("  ") {
-    fail entry.mistake("the name has two spaces in a row, which would look like a new column")
-  }
-
+  names.add_holiday_set(entry.name, edit taken) catch bad { fail entry.mistake(bad.message) }
   days = period.days.map(day => entry.ranges.any(range => range.first <= day.date <= range.last))
-  HolidaySet.of(name, days)
+  HolidaySet.of(entry.name, days)
 }
 
-fn running_days(entry: Entry, period: Period) -> DaySet {
+fn listed_days(entry: Entry, period: Period) -> DaySet {
   claim succeeds == is_inside(entry, period)
   claim if succeeds { has_dates_of(result, entry, period) }
 
