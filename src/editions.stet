@@ -1,8 +1,9 @@
-// What one edition of the page passes on to the next.
+// What one edition of the page passes on to the next: which symbols its trains get, and which are
+// on its last line.
 import big
 import ./names
 import ./periods { DaySet }
-import ./symbols
+import ./symbols { highest_of, is_before }
 import ./timetables { Train }
 
 pub data Edition {
@@ -35,7 +36,7 @@ pub spec fn has_each_train_once(trains: [PrintedTrain]) -> Bool {
   }
 }
 
-pub spec fn has_in_row(edition: Edition, symbol: Text) -> Bool {
+spec fn has_in_row(edition: Edition, symbol: Text) -> Bool {
   any train in edition.trains { train.symbol == symbol }
 }
 
@@ -44,17 +45,9 @@ pub spec fn shows(edition: Edition, symbol: Text) -> Bool {
 }
 
 // The page shows this symbol or a later one, so it may have been given out.
-pub spec fn has_reached(edition: Edition, symbol: Text) -> Bool {
-  (any train in edition.trains { not symbols.is_before(train.symbol, symbol) })
-    or any other in edition.retired { not symbols.is_before(other, symbol) }
-}
-
-// The earlier page shows this symbol, and neither that page nor the new rows have a later one.
-pub spec fn is_highest(symbol: Text, earlier: Edition, in_use: [Text]) -> Bool {
-  shows(earlier, symbol)
-    and (every train in earlier.trains { not symbols.is_before(symbol, train.symbol) })
-    and (every other in earlier.retired { not symbols.is_before(symbol, other) })
-    and every other in in_use { not symbols.is_before(symbol, other) }
+spec fn has_reached(edition: Edition, symbol: Text) -> Bool {
+  (any train in edition.trains { not is_before(train.symbol, symbol) })
+    or any other in edition.retired { not is_before(other, symbol) }
 }
 
 // Dates keep their symbol, new symbols come after all that were given out, and the later page still
@@ -68,14 +61,6 @@ pub spec fn follows(later: Edition, earlier: Edition) -> Bool {
     and (every train in earlier.trains { has_reached(later, train.symbol) })
     and (every symbol in earlier.retired { has_reached(later, symbol) })
     and lists_dropped(later, earlier)
-}
-
-// The last line has every symbol that's dropped now. Any other on it is the highest so far.
-spec fn lists_dropped(later: Edition, earlier: Edition) -> Bool {
-  (every train in earlier.trains { shows(later, train.symbol) }) and every symbol in later.retired {
-    has_in_row(earlier, symbol)
-      or is_highest(symbol, earlier, later.trains.map(train => train.symbol))
-  }
 }
 
 pub spec fn has_trains(edition: Edition, trains: [Train]) -> Bool {
@@ -126,7 +111,7 @@ pub fn Edition.next(self, trains: [Train]) -> Edition {
   claim follows(result, self)
   claim result.number.value() == @number.value() + 1
 
-  in_use = symbols.assign(trains, self)
+  in_use = assign_symbols(trains, self)
   Edition {
     number: @number.add_int(1),
     trains: List.filled_by(trains.size, at => PrintedTrain {
@@ -134,6 +119,101 @@ pub fn Edition.next(self, trains: [Train]) -> Edition {
       symbol: in_use[at],
       days: trains[at].days,
     }),
-    retired: symbols.retired(self, in_use),
+    retired: last_line_after(self, in_use),
   }
+}
+
+// Returns a symbol for each train. Dates keep the one that they had in the previous edition, and
+// other dates get one that has never been used, in order of first use.
+fn assign_symbols(trains: [Train], previous: Edition) -> List<Text> {
+  proved require is_consistent(previous)
+
+  claim result.size == trains.size
+  claim every i in 0..trains.size {
+    every j in 0..trains.size {
+      (result[i] == result[j]) == (trains[i].days == trains[j].days)
+    }
+  }
+
+  claim every at, train in trains {
+    every earlier in previous.trains {
+      (result[at] == earlier.symbol) == (train.days == earlier.days)
+    }
+  }
+
+  claim every symbol in result {
+    has_in_row(previous, symbol) or not has_reached(previous, symbol)
+  }
+
+  var given = Map.of(previous.trains, train => (train.days, train.symbol))
+  var highest = highest_of(previous.shown_symbols()), assigned = List<Text>()
+  for at, train in trains {
+    invariant assigned.size == at
+    invariant every _, symbol in given { not is_before(highest, symbol) }
+    invariant every a, m in given {
+      every b, n in given {
+        if m == n { a == b }
+      }
+    }
+
+    invariant every earlier in previous.trains { given.get(earlier.days) == earlier.symbol }
+    invariant every symbol in previous.retired { not is_before(highest, symbol) }
+    invariant every _, symbol in given {
+      has_in_row(previous, symbol) or not has_reached(previous, symbol)
+    }
+
+    invariant every i in 0..at { given.get(trains[i].days) == assigned[i] }
+
+    if not given.has(train.days) {
+      highest = symbols.after(highest)
+      given[train.days] = highest
+    }
+
+    assigned.push(given[train.days])
+  }
+
+  assigned
+}
+
+// The last line has every symbol that's dropped now. Any other on it is the highest so far.
+spec fn lists_dropped(later: Edition, earlier: Edition) -> Bool {
+  (every train in earlier.trains { shows(later, train.symbol) }) and every symbol in later.retired {
+    has_in_row(earlier, symbol)
+      or is_highest(symbol, earlier, later.trains.map(train => train.symbol))
+  }
+}
+
+// The earlier page shows this symbol, and neither that page nor the new rows have a later one.
+spec fn is_highest(symbol: Text, earlier: Edition, in_use: [Text]) -> Bool {
+  shows(earlier, symbol)
+    and (every train in earlier.trains { not is_before(symbol, train.symbol) })
+    and (every other in earlier.retired { not is_before(symbol, other) })
+    and every other in in_use { not is_before(symbol, other) }
+}
+
+// Returns, in order, the symbols for the last line: those that are dropped now, and the highest so
+// far if no row has it. The next edition has nothing else to tell it where new symbols begin.
+fn last_line_after(previous: Edition, in_use: [Text]) -> List<Text> {
+  claim every symbol: Text {
+    result.has(symbol)
+      == (not in_use.has(symbol)
+        and (has_in_row(previous, symbol) or is_highest(symbol, previous, in_use)))
+  }
+
+  // Whichever symbol has been given out, the new page shows it or a later one.
+  claim every symbol: Text {
+    if has_reached(previous, symbol) {
+      any other in in_use + result { not is_before(other, symbol) }
+    }
+  }
+
+  var candidates = Set.of(previous.trains.map(train => train.symbol))
+  highest = highest_of(previous.shown_symbols() + in_use)
+  prove if previous.retired.has(highest) { is_highest(highest, previous, in_use) }
+  if previous.retired.has(highest) { candidates.add(highest) }
+
+  var listed = candidates.difference(Set.of(in_use)).keys()
+  listed.sort_with((a, b) => is_before(a, b))
+  prove previous.shown_symbols().is_empty() or (in_use + listed).has(highest)
+  listed
 }
