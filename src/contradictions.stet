@@ -1,6 +1,6 @@
 // Checks an old page against itself, once it has been read.
 import ./changes { Alteration, Change, positions_by_name }
-import ./editions { Edition, PrintedTrain, agree, has_each_train_once, is_consistent, shows }
+import ./editions { Edition, PrintedTrain, agree, has_each_train_once, has_symbol, is_consistent }
 import ./mistakes { mistake }
 import ./names
 import ./periods { DaySet }
@@ -13,7 +13,7 @@ pub fn check(edition: Edition, changes: [Change], changes_at: Size, last_line_at
   }
 
   check_trains(edition.trains)
-  check_retired(edition.retired, last_line_at, edition.trains)
+  check_last_line(edition.last_line, last_line_at, edition.trains)
   check_changes(changes, changes_at, edition)
 }
 
@@ -51,12 +51,15 @@ fn check_trains(trains: [PrintedTrain]) {
   }
 }
 
-fn check_retired(retired: [Text], retired_at: Int, trains: [PrintedTrain]) {
-  claim succeeds == every train in trains { not retired.has(train.symbol) }
+fn check_last_line(last_line: [Text], last_line_at: Int, trains: [PrintedTrain]) {
+  claim succeeds == every train in trains { not last_line.has(train.symbol) }
 
-  unused = Set.of(retired)
+  unused = Set.of(last_line)
   if trains.find_where(train => unused.has(train.symbol)) is some(at) {
-    fail mistake(at, "{trains[at].symbol} is no longer in use, according to line {retired_at + 1}")
+    fail mistake(
+      at,
+      "{trains[at].symbol} is no longer in use, according to line {last_line_at + 1}",
+    )
   }
 }
 
@@ -74,12 +77,12 @@ spec fn fits(change: Change, edition: Edition) -> Bool {
     :added(name, symbol) => any train in edition.trains {
       names.key(train.name) == names.key(name) and train.symbol == symbol
     }
-    :altered(name, how) => shows(edition, how.old_symbol) and any train in edition.trains {
+    :altered(name, how) => has_symbol(edition, how.old_symbol) and any train in edition.trains {
       names.key(train.name) == names.key(name)
         and train.symbol == how.new_symbol
         and fits_dates(how, train.days)
     }
-    :withdrawn(name, symbol) => shows(edition, symbol)
+    :withdrawn(name, symbol) => has_symbol(edition, symbol)
       and every train in edition.trains { names.key(train.name) != names.key(name) }
   }
 }
@@ -100,7 +103,7 @@ fn check_changes(changes: [Change], changes_at: Size, edition: Edition) {
   claim succeeds == bears_out(edition, changes)
 
   rows = positions_by_name(edition.trains)
-  shown = Set.of(edition.shown_symbols())
+  on_page = Set.of(edition.all_symbols())
   var listed = Map<Text, Int>()
   for index, change in changes {
     invariant bears_out(edition, changes[..index])
@@ -123,7 +126,7 @@ fn check_changes(changes: [Change], changes_at: Size, edition: Edition) {
       }
     }
 
-    if old_symbol(change) is some(symbol) and not shown.has(symbol) {
+    if old_symbol(change) is some(symbol) and not on_page.has(symbol) {
       fail mistake(at, "{symbol} is neither in a row nor on the last line")
     }
   }

@@ -18,7 +18,7 @@ test "a page that disagrees with itself is refused" {
 }
 
 test "a symbol can't be both in a row and no longer in use" {
-  expect outcome(third_edition(retired: "B, D"))
+  expect outcome(third_edition(last_line: "B, D"))
     == "line 2: B is no longer in use, according to line 15"
 }
 
@@ -134,7 +134,7 @@ test "a page is refused at the first change that its rows don't bear out, and on
   }
 
   top.add("\nEdition 2. {above_key}\n\nChanges since edition 1:\n")
-  last = "{layout.retired_label}{if in_rows.has(dropped) { "none" } else { dropped.symbol() }}\n"
+  last = "{layout.last_line_label}{if in_rows.has(dropped) { "none" } else { dropped.symbol() }}\n"
 
   // Each change is tried below those that were right.
   var listed = List<TrainNumber>()

@@ -9,7 +9,7 @@ import ./timetables { Train }
 pub data Edition {
   number: big.Integer,  // It has no limit, so any edition can have a next one.
   trains: List<PrintedTrain>,
-  retired: List<Text> = [],  // The symbols on its last line, which are no longer in use.
+  last_line: List<Text> = [],  // The symbols that it lists as no longer in use.
 }
 
 pub data PrintedTrain { name: Text, symbol: Text, days: DaySet }
@@ -23,7 +23,7 @@ pub spec fn agree(some_trains: [PrintedTrain], others: [PrintedTrain]) -> Bool {
 
 pub spec fn is_consistent(edition: Edition) -> Bool {
   agree(edition.trains, edition.trains)
-    and every train in edition.trains { not edition.retired.has(train.symbol) }
+    and every train in edition.trains { not edition.last_line.has(train.symbol) }
 }
 
 pub spec fn is_same_train(a: PrintedTrain, b: PrintedTrain) -> Bool {
@@ -40,14 +40,14 @@ spec fn has_in_row(edition: Edition, symbol: Text) -> Bool {
   any train in edition.trains { train.symbol == symbol }
 }
 
-pub spec fn shows(edition: Edition, symbol: Text) -> Bool {
-  has_in_row(edition, symbol) or edition.retired.has(symbol)
+pub spec fn has_symbol(edition: Edition, symbol: Text) -> Bool {
+  has_in_row(edition, symbol) or edition.last_line.has(symbol)
 }
 
 // The page shows this symbol or a later one, so it may have been given out.
 spec fn has_reached(edition: Edition, symbol: Text) -> Bool {
   (any train in edition.trains { not is_before(train.symbol, symbol) })
-    or any other in edition.retired { not is_before(other, symbol) }
+    or any other in edition.last_line { not is_before(other, symbol) }
 }
 
 // Dates keep their symbol, new symbols come after all that were given out, and the later page still
@@ -59,7 +59,7 @@ pub spec fn follows(later: Edition, earlier: Edition) -> Bool {
       has_in_row(earlier, train.symbol) or not has_reached(earlier, train.symbol)
     })
     and (every train in earlier.trains { has_reached(later, train.symbol) })
-    and (every symbol in earlier.retired { has_reached(later, symbol) })
+    and (every symbol in earlier.last_line { has_reached(later, symbol) })
     and lists_dropped(later, earlier)
 }
 
@@ -98,10 +98,10 @@ pub proof fn dropped_symbols_stay_dropped(chain: [Edition], train: PrintedTrain)
 pub fn Edition.blank() -> Edition { Edition { number: big.Integer.from_int(0), trains: [] } }
 
 // The symbols in its rows and on its last line. The highest so far is always among them.
-pub fn Edition.shown_symbols(self) -> List<Text> {
-  claim every symbol: Text { result.has(symbol) == shows(self, symbol) }
+pub fn Edition.all_symbols(self) -> List<Text> {
+  claim every symbol: Text { result.has(symbol) == has_symbol(self, symbol) }
 
-  @trains.map(train => train.symbol) + @retired
+  @trains.map(train => train.symbol) + @last_line
 }
 
 pub fn Edition.next(self, trains: [Train]) -> Edition {
@@ -119,7 +119,7 @@ pub fn Edition.next(self, trains: [Train]) -> Edition {
       symbol: in_use[at],
       days: trains[at].days,
     }),
-    retired: last_line_after(self, in_use),
+    last_line: last_line_after(self, in_use),
   }
 }
 
@@ -146,7 +146,7 @@ fn assign_symbols(trains: [Train], previous: Edition) -> List<Text> {
   }
 
   var given = Map.of(previous.trains, train => (train.days, train.symbol))
-  var highest = highest_of(previous.shown_symbols()), assigned = List<Text>()
+  var highest = highest_of(previous.all_symbols()), assigned = List<Text>()
   for at, train in trains {
     invariant assigned.size == at
     invariant every _, symbol in given { not is_before(highest, symbol) }
@@ -157,7 +157,7 @@ fn assign_symbols(trains: [Train], previous: Edition) -> List<Text> {
     }
 
     invariant every earlier in previous.trains { given.get(earlier.days) == earlier.symbol }
-    invariant every symbol in previous.retired { not is_before(highest, symbol) }
+    invariant every symbol in previous.last_line { not is_before(highest, symbol) }
     invariant every _, symbol in given {
       has_in_row(previous, symbol) or not has_reached(previous, symbol)
     }
@@ -177,17 +177,18 @@ fn assign_symbols(trains: [Train], previous: Edition) -> List<Text> {
 
 // The last line has every symbol that's dropped now. Any other on it is the highest so far.
 spec fn lists_dropped(later: Edition, earlier: Edition) -> Bool {
-  (every train in earlier.trains { shows(later, train.symbol) }) and every symbol in later.retired {
-    has_in_row(earlier, symbol)
-      or is_highest(symbol, earlier, later.trains.map(train => train.symbol))
-  }
+  (every train in earlier.trains { has_symbol(later, train.symbol) })
+    and every symbol in later.last_line {
+      has_in_row(earlier, symbol)
+        or is_highest(symbol, earlier, later.trains.map(train => train.symbol))
+    }
 }
 
 // The earlier page shows this symbol, and neither that page nor the new rows have a later one.
 spec fn is_highest(symbol: Text, earlier: Edition, in_use: [Text]) -> Bool {
-  shows(earlier, symbol)
+  has_symbol(earlier, symbol)
     and (every train in earlier.trains { not is_before(symbol, train.symbol) })
-    and (every other in earlier.retired { not is_before(symbol, other) })
+    and (every other in earlier.last_line { not is_before(symbol, other) })
     and every other in in_use { not is_before(symbol, other) }
 }
 
@@ -208,12 +209,12 @@ fn last_line_after(previous: Edition, in_use: [Text]) -> List<Text> {
   }
 
   var candidates = Set.of(previous.trains.map(train => train.symbol))
-  highest = highest_of(previous.shown_symbols() + in_use)
-  prove if previous.retired.has(highest) { is_highest(highest, previous, in_use) }
-  if previous.retired.has(highest) { candidates.add(highest) }
+  highest = highest_of(previous.all_symbols() + in_use)
+  prove if previous.last_line.has(highest) { is_highest(highest, previous, in_use) }
+  if previous.last_line.has(highest) { candidates.add(highest) }
 
   var listed = candidates.difference(Set.of(in_use)).keys()
   listed.sort_with((a, b) => is_before(a, b))
-  prove previous.shown_symbols().is_empty() or (in_use + listed).has(highest)
+  prove previous.all_symbols().is_empty() or (in_use + listed).has(highest)
   listed
 }

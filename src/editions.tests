@@ -25,7 +25,7 @@ fn edition(rows: Str, no_longer_used: Str = "") -> Edition {
     ..Edition.blank(),
     trains: rows.words()
       .map(row => PrintedTrain { name: "", symbol: row[1..], days: day_set(row[0]) }),
-    retired: no_longer_used.words().map(word => "{word}"),
+    last_line: no_longer_used.words().map(word => "{word}"),
   }
 }
 

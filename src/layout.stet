@@ -11,7 +11,7 @@ const min_gap = 2  // The spaces between two columns.
 
 pub const how_to_read: Str = "Where two parts of a footnote disagree, the later one holds."
 pub const no_changes: Str = "No train has changed."
-pub const retired_label: Str = "Symbols no longer in use: "
+pub const last_line_label: Str = "Symbols no longer in use: "
 
 pub spec fn shows(lines: [Text], page: Page) -> Bool {
   key_end = page.rows.size + 3 + page.key.size
@@ -35,13 +35,13 @@ spec fn shows_footnotes(lines: [Text], page: Page) -> Bool {
 // list of symbols that are no longer in use.
 spec fn shows_changes(lines: [Text], page: Page) -> Bool {
   all_changes = page.changes else return lines.is_empty()
-  retired = page.edition.retired
+  listed = page.edition.last_line
   lines.size == 3 + max(all_changes.size, 1)
     and (every at, change in all_changes { lines[2 + at].bytes == change_words(change) })
     and (if all_changes.is_empty() { lines[2] == "No train has changed." })
     and lines[lines.size - 1].bytes
       == "Symbols no longer in use: ".bytes
-        + if retired.is_empty() { "none".bytes } else { retired.join(", ").bytes }
+        + if listed.is_empty() { "none".bytes } else { listed.join(", ").bytes }
 }
 
 spec fn change_words(change: Change) -> [u8] {
@@ -119,7 +119,8 @@ fn change_lines(page: Page) -> List<Text> {
   out += all_changes.map(change => change_line(change))
   if all_changes.is_empty() { out.push(no_changes) }
   out.push(
-    retired_label + if edition.retired.is_empty() { "none" } else { edition.retired.join(", ") }
+    last_line_label
+      + if edition.last_line.is_empty() { "none" } else { edition.last_line.join(", ") }
   )
   out
 }

@@ -29,8 +29,8 @@ test "a page with no trains still says when it's valid" {
     """
 }
 
-fn tenth_edition(all_changes: [Change], retired: [Text]) -> Text {
-  edition = Edition { number: big.Integer.from_int(10), trains: [], retired }
+fn tenth_edition(all_changes: [Change], last_line: [Text]) -> Text {
+  edition = Edition { number: big.Integer.from_int(10), trains: [], last_line }
   lines(Page { ..page_with([]), edition, changes: copy all_changes }).join("\n")
 }
 

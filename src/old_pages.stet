@@ -28,7 +28,7 @@ pub fn parse(bytes: [u8], period: Period) -> Edition {
   ending = read_ending(lines, key_end, number, period)
 
   trains = old_rows.read(lines[..rows_end], number.to_int() == 1, sets, period)
-  edition = Edition { number, trains, retired: ending.retired }
+  edition = Edition { number, trains, last_line: ending.last_line }
   contradictions.check(edition, ending.changes, ending.changes_at, lines.size - 1)
   edition
 }
@@ -116,7 +116,7 @@ fn split_name(line: Str) -> (Str, Str)? {
 type Ending {
   changes: List<Change>,
   changes_at: Size,  // The position of the first change's line.
-  retired: List<Text>,
+  last_line: List<Text>,
 }
 
 fn read_ending(lines: [Str], key_end: Int, number: big.Integer, period: Period) -> Ending {
@@ -125,7 +125,7 @@ fn read_ending(lines: [Str], key_end: Int, number: big.Integer, period: Period) 
       fail mistake(key_end, "expected the page to end after its key")
     }
 
-    return Ending { changes: [], changes_at: key_end, retired: [] }
+    return Ending { changes: [], changes_at: key_end, last_line: [] }
   }
 
   expect_line(lines, key_end + 1, layout.changes_heading(number))
@@ -141,14 +141,14 @@ fn read_ending(lines: [Str], key_end: Int, number: big.Integer, period: Period) 
     at += 1
   }
 
-  retired = read_retired(line_at(lines, at))
+  last_line = read_last_line(line_at(lines, at))
     else fail mistake(at, "expected a train's change, or the symbols that are no longer in use")
 
   if at + 1 < lines.size {
     fail mistake(at + 1, "expected the page to end after its changes")
   }
 
-  Ending { changes, changes_at, retired }
+  Ending { changes, changes_at, last_line }
 }
 
 fn read_change(line: Str, period: Period) -> Change? {
@@ -178,9 +178,9 @@ fn read_symbol(text: Str) -> Text? {
   if symbols.is_symbol(text) { text } else { none }
 }
 
-fn read_retired(line: Str) -> List<Text>? {
-  list = try line.strip_prefix(layout.retired_label)
+fn read_last_line(line: Str) -> List<Text>? {
+  list = try line.strip_prefix(layout.last_line_label)
   if list == "none" { return [] }
-  retired = list.split_text(", ").map(symbol => "{symbol}")
-  if retired.all(symbol => symbols.is_symbol(symbol)) { retired } else { none }
+  listed = list.split_text(", ").map(symbol => "{symbol}")
+  if listed.all(symbol => symbols.is_symbol(symbol)) { listed } else { none }
 }

@@ -122,7 +122,7 @@ test "a printed page reads back, whatever its names" (set: AwkwardName, trains: 
   for next in [timetable, Timetable { ..timetable, trains: [] }] {
     later = report.page(next, previous)
     previous = parse(layout.lines(later).join("\n") + "\n", timetable.period)
-    expect previous.number == later.edition.number and previous.retired == later.edition.retired
+    expect previous.number == later.edition.number and previous.last_line == later.edition.last_line
   }
 }
 
@@ -164,12 +164,12 @@ test "a previous page may have names that the planners' file can't have any more
 test "a later edition has its number and its symbols that are no longer in use" {
   period = year_2027()
   first = parse(page_of(sample_rows, sample_key), period)
-  expect first.number.to_int() == 1 and first.retired.is_empty()
+  expect first.number.to_int() == 1 and first.last_line.is_empty()
 
-  third = Edition { ..first, number: big.Integer.from_int(3), retired: ["D", "E", "AA"] }
+  third = Edition { ..first, number: big.Integer.from_int(3), last_line: ["D", "E", "AA"] }
   expect parse(third_edition().replace("\n", each("\n", "\r\n")), period) == third
   expect parse(third_edition("No train has changed.\n", "none"), period)
-    == Edition { ..third, retired: [] }
+    == Edition { ..third, last_line: [] }
 
   late = third_edition()
     .replace("Edition 3", "Edition 1{"0".repeat(20)}")
@@ -201,7 +201,7 @@ test "a later edition's changes have to be well formed" {
     "No train has changed.",
   )
   expect outcome(third_edition("IC 1521: new, A\n{wrong}\n")) == "line 12: {unexpected}"
-  expect outcome(third_edition(retired: each("", "D,", "D E", "d", "D, none")))
+  expect outcome(third_edition(last_line: each("", "D,", "D E", "d", "D, none")))
     == "line 15: {unexpected}"
   expect outcome(third_edition("")) == "line 11: expected \"No train has changed.\""
   expect outcome(third_edition() + "\n") == "line 16: expected the page to end after its changes"

@@ -57,7 +57,7 @@ const sample_changes = """
 
   """
 
-pub fn third_edition(changes: Str = sample_changes, retired: Str = "D, E, AA") -> Text {
+pub fn third_edition(changes: Str = sample_changes, last_line: Str = "D, E, AA") -> Text {
   "{sample_rows}\nEdition 3. {above_key}\n{sample_key}\n"
-    + "Changes since edition 2:\n{changes}Symbols no longer in use: {retired}\n"
+    + "Changes since edition 2:\n{changes}Symbols no longer in use: {last_line}\n"
 }
