@@ -1,8 +1,8 @@
 // Finds what became of each train between two editions.
-import ./clauses { spans_of }
+import ./clauses { Span, spans_of }
 import ./editions { PrintedTrain, has_each_train_once, is_same_train }
 import ./names
-import ./periods { DaySet, Period }
+import ./periods { Period }
 import ./reading
 import ./wording
 
@@ -14,8 +14,8 @@ pub type Change =
 // The gains or the losses are none if there aren't any.
 pub data Alteration { old_symbol: Text, new_symbol: Text, gains: DateList?, losses: DateList? }
 
-// Some days, and their dates in the key's words.
-pub data DateList { days: DaySet, text: Text }
+// Some dates and ranges, and the same in the key's words.
+pub data DateList { spans: List<Span>, text: Text }
 
 pub fn Change.name(self) -> Str {
   match self {
@@ -98,10 +98,10 @@ spec fn leads(how: Alteration, was: PrintedTrain, now: PrintedTrain, period: Per
     }
 }
 
-// If there's a list at all, its words read back as its days, and it has at least one.
+// If there are words at all, they read back as at least one date.
 spec fn has_dates(dates: DateList?, period: Period) -> Bool {
   list = dates else return true
-  reading.read_dates(list.text, period) == list.days and list.days.has(true)
+  reading.read_dates(list.text, period) is some(days) and days.has(true)
 }
 
 spec fn says(dates: DateList?, at: Int, period: Period) -> Bool {
@@ -173,12 +173,13 @@ fn dates_only_in(days: [Bool], other: [Bool], period: Period) -> DateList? {
 
   difference = List.filled_by(period.size(), at => days[at] and not other[at])
   if not difference.has(true) { return none }
-  text = wording.spans_text(spans_of(difference), period)
+  spans = spans_of(difference)
+  text = wording.spans_text(spans, period)
 
   // As with a footnote, the words aren't proved, so they're read back.
   if reading.read_dates(text, period) != difference {
     panic("a train's gains or losses don't read back as their dates")
   }
 
-  DateList { days: difference, text }
+  DateList { spans, text }
 }

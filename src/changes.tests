@@ -1,14 +1,14 @@
 import server/scenarios { CommandResult }
 import ./main { run_after, with_tool }
 import ./sample_pages { above_key, first_edition }
-import ./samples { DrawnPeriod, days_in, year_2027 }
+import ./samples { DrawnPeriod, days_in, spans, year_2027 }
 
 fn printed(name: Str, symbol: Str, dates: Str) -> PrintedTrain {
   PrintedTrain { name, symbol, days: days_in(year_2027(), dates) }
 }
 
 pub fn date_list(text: Str, dates: Str) -> DateList {
-  DateList { days: days_in(year_2027(), dates), text }
+  DateList { spans: spans(year_2027(), dates), text }
 }
 
 test "new and changed trains come in the later order, and withdrawn ones in the earlier order" {

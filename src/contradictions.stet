@@ -1,5 +1,5 @@
 // Checks an old page against itself, once it has been read.
-import ./changes { Alteration, Change, positions_by_name }
+import ./changes { Alteration, Change, DateList, positions_by_name }
 import ./editions { Edition, PrintedTrain, agree, has_each_train_once, has_symbol, is_consistent }
 import ./mistakes { mistake }
 import ./names
@@ -90,9 +90,12 @@ spec fn fits(change: Change, edition: Edition) -> Bool {
 // The days have all the gains and none of the losses.
 spec fn fits_dates(how: Alteration, days: [Bool]) -> Bool {
   every at, runs in days {
-    (if how.gains is some(gains) and gains.days.get(at) == true { runs })
-      and if how.losses is some(losses) and losses.days.get(at) == true { not runs }
+    (if lists(how.gains, at) { runs }) and if lists(how.losses, at) { not runs }
   }
+}
+
+spec fn lists(dates: DateList?, at: Int) -> Bool {
+  dates is some(list) and any span in list.spans { span.first <= at <= span.last }
 }
 
 // A page that has lost a row, or a symbol on its last line, would let that symbol go to other
@@ -145,11 +148,15 @@ fn check_row(change: Change, at: Int, train: PrintedTrain, row: Int) {
   }
 
   :altered(_, how) = change else return
-  for day, runs in train.days {
-    if (if runs { how.losses } else { how.gains }) is some(ruled_out) and ruled_out.days[day] {
-      fail mistake(at, "these gains and losses don't fit the dates on line {row + 1}")
-    }
+  if days_on(how.gains, train.days).has(false) or days_on(how.losses, train.days).has(true) {
+    fail mistake(at, "these gains and losses don't fit the dates on line {row + 1}")
   }
+}
+
+// Returns whether the train runs, for each of these dates.
+fn days_on(dates: DateList?, days: [Bool]) -> List<Bool> {
+  list = dates else return []
+  list.spans.flat_map(span => days[span.first..span.last + 1])
 }
 
 fn old_symbol(change: Change) -> Str? {

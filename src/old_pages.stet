@@ -171,7 +171,7 @@ fn read_change(line: Str, period: Period) -> Change? {
 }
 
 fn read_date_list(text: Str, period: Period) -> DateList? {
-  DateList { days: try reading.read_dates(text, period), text }
+  DateList { spans: try reading.read_spans(text, period), text }
 }
 
 fn read_symbol(text: Str) -> Text? {

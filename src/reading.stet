@@ -76,7 +76,7 @@ fn read_weekday_word(word: Str) -> (Int, Int)? {
 }
 
 // In "3, 10 May" the 3 takes its month from what follows, so this reads from the end.
-fn read_spans(text: Str, period: Period) -> List<Span>? {
+pub fn read_spans(text: Str, period: Period) -> List<Span>? {
   items = text.split_text(", ").list()
   var spans = List<Span>(), next_month: YearMonth? = none
   for item in reverse items {
