@@ -1,108 +1,64 @@
 # running-days
 
-Turns the exact dates on which each train runs into a short footnote that a passenger can understand.
-Trains with the same dates share a symbol. Python's `calendar` supplies the weekdays and month lengths.
+A railway's planners deliver each train's running days as a long list of dates, which no passenger wants
+to read. This command turns each list into a short English footnote that means exactly those dates, such
+as "Runs Mon–Fri; not on public holidays". Trains with the same dates share a symbol.
 
-Building it needs Python 3.11 or later and a C compiler. Keep tmp/main.foreign beside the program.
+## Printing a page
 
-    stet build
-    tmp/main examples/2027.txt
+The program asks Python's `calendar` for weekdays and month lengths, so building it takes Python 3.11 or
+later and a C compiler. Run `stet build`, which writes tmp/main. If you move that, keep tmp/main.foreign
+beside it.
 
-That prints:
+Save these lines as trains.txt:
 
-    IC 1521      A  Runs daily
-    IC 1523      B  Runs Mon–Fri; not on public holidays
-    SPR 5412     C  Runs Sat & Sun in Apr–Sep; not 12 Jun
-    SPR 7630     D  Runs Mon–Fri; not on public holidays; not during school holidays
-    IC 1525      B  Runs Mon–Fri; not on public holidays
-    Extra 28001  E  Runs 27 Apr, 5 May
+    period: 2026-12-13..2027-12-11
+    holidays fair days: 2027-03-06 2027-06-12 2027-10-09
+    train IC 1521: 2026-12-13..2027-06-11 2027-06-14..2027-12-11
+    train SPR 5412: 2027-07-03 2027-07-10 2027-07-17 2027-07-24 2027-07-31
+    train Extra 28001: 2027-03-06 2027-06-12 2027-10-09
+    train Extra 28002: 2027-10-09 2027-06-12 2027-03-06
+
+Then `tmp/main trains.txt` prints this page, which has a row for each train and a key below them:
+
+    IC 1521      A  Runs daily; not 12–13 Jun
+    SPR 5412     B  Runs Saturdays in Jul
+    Extra 28001  C  Runs on fair days
+    Extra 28002  C  Runs on fair days
 
     Valid 13 Dec 2026–11 Dec 2027. Ranges include both ends.
     Where two parts of a footnote disagree, the later one holds.
-    public holidays: 25–26 Dec 2026, 1 Jan, 28–29 Mar, 27 Apr, 6, 16–17 May
-    school holidays: 19 Dec 2026–3 Jan, 20–28 Feb, 24 Apr–2 May, 17 Jul–29 Aug, 16–24 Oct
+    fair days: 6 Mar, 12 Jun, 9 Oct
 
-With no file, or with `-`, it reads standard input. It exits with 1 if it can't use the input, and
-says why, with 2 for a wrong option or a file that can't be read, and with 3 if output was lost.
+With no file, or with `-`, the program reads standard input. It exits with 1 if it can't use the input, and
+says why. It exits with 2 for a wrong option or a file that can't be read, and with 3 if output was lost.
+The folder examples/ has a fuller input, and a later delivery for the same year.
 
-## The planners' file
+## Printing a later edition
 
-    # A line like this is a comment.
+When the dates change, symbols that are already on posters have to keep their meaning. So keep the first
+page, with `tmp/main trains.txt > first.txt`, and save the new dates as revised.txt:
+
     period: 2026-12-13..2027-12-11
-    holidays school holidays: 2026-12-19..2027-01-03 2027-02-20..2027-02-28
-    train IC 1521: 2027-01-04 2027-01-05
-      2027-01-11..2027-01-15
+    train IC 1521: 2026-12-13..2027-06-11 2027-06-14..2027-12-11
+    train SPR 5412: 2027-07-10 2027-08-07
+    train Extra 28003: 2027-04-27
 
-The period comes first, and lasts up to 53 weeks. Dates and ranges are separated by spaces or commas,
-in any order, and may go on over the following lines. Each `holidays` line names a set of days that
-footnotes may mention. The Dutch `public holidays` are built in, unless you give a set of that name.
-A holiday set's name can't have two spaces in a row inside it, since those separate the page's columns.
-A train's name can.
+Then `tmp/main --previous first.txt revised.txt` prints the next edition:
 
-A name may have a colon only in a time, which is one or two digits, a colon and two digits, with no digit
-on either side, as in 8:15 or 25:10. So a second heading, or a remark with a colon, after a heading's colon
-is a mistake. So is a date such as 2027-04-27 in a name, since a colon may be missing before it. The old page
-of a later edition may still have such names.
-
-A comment needs a line of its own. One that has a colon anywhere in it may be a heading, so the file is
-refused if there are dates on the lines below it, up to the next heading. To take a train out, comment
-out all its lines.
-
-Some mistakes can't be caught:
-- A file needs no closing line, so one that's cut short after a date looks whole.
-- Dates whose heading was deleted, or lost its colon in a comment, go to the heading above.
-- `train 12:52 weeks except: 2027-01-05` passes for a name with a time, and that train runs on 5 January.
-- The planners answer for a holiday set's name being a fair one. A set of days in July that's called
-  "Christmas" is printed under that name.
-
-## Names that a footnote avoids
-
-Nobody would look "Runs on weekeinden" up in the key. So a footnote doesn't name a holiday set whose name has
-only numbers and words from this list, and gives its dates another way. Case and punctuation don't count.
-
-These words are on the list, and so is any start of one that has three letters or more, such as "Thurs",
-"week" or "vrij":
-
-    mondays tuesdays wednesdays thursdays fridays saturdays sundays daily weekdays weekends
-    january february march april may june july august september october november december
-    maandagen dinsdagen woensdagen donderdagen vrijdagen zaterdagen zondagen dagelijks weekenden
-    maandags dinsdags woensdags donderdags vrijdags zaterdags zondags weekdagen weekeinden
-    januari februari maart mrt mei juni juli augustus oktober
-
-These are on it only in full:
-
-    and every from in of the to until up st nd rd th
-    mo tu we fr sa su mons weds thus fris sats suns
-    first second third fourth fifth sixth seventh eighth ninth tenth eleventh twelfth thirteenth
-    fourteenth fifteenth sixteenth seventeenth eighteenth nineteenth twentieth twenty thirtieth thirty
-    en t m tot van vanaf ma di wo do vr za zo s e de ste
-
-The planners answer for any other name, such as "Sundays only", which is printed as given.
-
-## Later editions
-
-Given a page that it printed earlier, it prints the next edition:
-
-    tmp/main examples/2027.txt > first.txt
-    tmp/main --previous first.txt examples/2027-revised.txt
-
-That prints:
-
-    Extra 28003  F  Runs 3, 10 Jul
-    IC 1521      A  Runs daily
-    Extra 28001  G  Runs 27 Apr, 12–13 Jun
+    IC 1521      A  Runs daily; not 12–13 Jun
+    SPR 5412     D  Runs 10 Jul, 7 Aug
+    Extra 28003  E  Runs 27 Apr
 
     Edition 2. Valid 13 Dec 2026–11 Dec 2027. Ranges include both ends.
     Where two parts of a footnote disagree, the later one holds.
 
     Changes since edition 1:
-    Extra 28003: new, F
-    Extra 28001: E is now G; gains 12–13 Jun; loses 5 May
-    IC 1523: withdrawn, was B
-    SPR 5412: withdrawn, was C
-    SPR 7630: withdrawn, was D
-    IC 1525: withdrawn, was B
-    Symbols no longer in use: B, C, D, E
+    SPR 5412: B is now D; gains 7 Aug; loses 3, 17, 24, 31 Jul
+    Extra 28003: new, E
+    Extra 28001: withdrawn, was C
+    Extra 28002: withdrawn, was C
+    Symbols no longer in use: B, C
 
 A symbol stands for the dates that its footnote gives with the old page's own key, and every train with
 just those dates gets it again. Other dates get new symbols, after the highest so far. A symbol that no
@@ -129,9 +85,34 @@ There are two limits:
 - Two editions made from the same page know nothing of each other, so they may give one symbol to
   different dates. Always go on from the latest.
 
+## The planners' file
+
+The period comes first, and lasts up to 53 weeks. Dates and ranges are separated by spaces or commas,
+in any order, and may go on over the following lines. Each `holidays` line names a set of days that
+footnotes may mention. The Dutch `public holidays` are built in, unless you give a set of that name.
+
+A holiday set's name can't have two spaces in a row inside it, since those separate the page's columns.
+A train's name can.
+
+A name may have a colon only in a time, which is one or two digits, a colon and two digits, with no digit
+on either side, as in 8:15 or 25:10. So a second heading, or a remark with a colon, after a heading's colon
+is a mistake. So is a date such as 2027-04-27 in a name, since a colon may be missing before it. The old page
+of a later edition may still have such names.
+
+A comment begins with `#`, and needs a line of its own. One that has a colon anywhere in it may be a
+heading, so the file is refused if there are dates on the lines below it, up to the next heading. To take a
+train out, comment out all its lines.
+
+Some mistakes can't be caught:
+- A file needs no closing line, so one that's cut short after a date looks whole.
+- Dates whose heading was deleted, or lost its colon in a comment, go to the heading above.
+- `train 12:52 weeks except: 2027-01-05` passes for a name with a time, and that train runs on 5 January.
+- The planners answer for a holiday set's name being a fair one. A set of days in July that's called
+  "Christmas" is printed under that name.
+
 ## How a wording is chosen
 
-It tries weekly patterns, seasons and holiday sets, and adds to each the exceptions that make it exact.
+The program tries weekly patterns, seasons and holiday sets, and adds the exceptions that make each exact.
 Where weekdays are followed by more than one date or range, those go in brackets, as in
 "Runs Saturdays (in Jan, 6 Mar–3 Apr)" or "not Sat & Sun (in Feb, in Oct)". There are none around a holiday
 set, after "daily", in a part without weekdays, or in the key.
@@ -142,84 +123,64 @@ holiday set after a "not" or an "also". The lowest score found wins, though a be
 Where a train has one weekly pattern in a season, and another in a later season or on one holiday set that
 may be named, its footnote scores no worse than saying just that, as in "Runs Mon–Fri in Jan–Apr; also
 Mon–Thu in Jul–Sep". The earlier season comes first. A season here lasts a week or more, and is whole months
-or goes from one running day to another. That doesn't cover seasons that overlap, and NOTES.md gives
-its one exception.
+or goes from one running day to another. This promise doesn't cover seasons that overlap, and it has one
+exception, which NOTES.md gives.
 
 Six thousand likely trains take 4 to 12 seconds, depending on the machine, and trains with random dates
 take a few times as long.
 
-## How sure it is
+## Names that a footnote avoids
 
-**Proved,** once the planners' file has been split into entries. An entry is a heading with the dates and
-ranges under it. Splitting the file, and reading its period, are only tested, apart from the first rule here.
-- No line with a colon, even a comment, comes between a heading and any of its dates. The proof goes by the
-  line numbers that the program notes for them, which are only tested.
-- In a file that's accepted, each train's entry gives one train, with its name and just its dates, and
-  none of those is outside the period.
-- Each holiday set in the file has just those of its dates that are in the period. Its name never has two
-  spaces in a row.
-- No train or holiday set has a date such as 2027-04-27 in its name.
-- The period has each of its dates once, with its real weekday.
-- Every train gets one row, in order.
-- Two trains have the same symbol exactly when they have the same dates, and exactly when they have the
-  same footnote.
-- The weekdays, ranges and exceptions chosen for a footnote add up to exactly its train's dates. That its
-  words say the same is checked on every run (see below).
+Nobody would look "Runs on weekeinden" up in the key. So a footnote doesn't name a holiday set whose name has
+only numbers and words from this list, and gives its dates another way. Case and punctuation don't count.
+
+These words are on the list, and so is any start of one that has three letters or more, such as "Thurs",
+"week" or "vrij":
+
+    mondays tuesdays wednesdays thursdays fridays saturdays sundays daily weekdays weekends
+    january february march april may june july august september october november december
+    maandagen dinsdagen woensdagen donderdagen vrijdagen zaterdagen zondagen dagelijks weekenden
+    maandags dinsdags woensdags donderdags vrijdags zaterdags zondags weekdagen weekeinden
+    januari februari maart mrt mei juni juli augustus oktober
+
+These are on it only in full:
+
+    and every from in of the to until up st nd rd th
+    mo tu we fr sa su mons weds thus fris sats suns
+    first second third fourth fifth sixth seventh eighth ninth tenth eleventh twelfth thirteenth
+    fourteenth fifteenth sixteenth seventeenth eighteenth nineteenth twentieth twenty thirtieth thirty
+    en t m tot van vanaf ma di wo do vr za zo s e de ste
+
+The planners answer for any other name, such as "Sundays only", which is printed as given.
+
+## What is proved, and what is only tested
+
+`stet prove` checks the proofs, and `stet test --scripts` runs the tests. The proofs start where the text of
+the planners' file and of the old page has been read. These things are **proved** for every input:
+- Each train gets one row, in order, with just the dates that were listed for it. Its footnote's weekdays,
+  ranges and exceptions add up to exactly those dates, on the real calendar.
+- Two trains share a symbol exactly when they have the same dates.
 - A footnote never scores worse than the plain list of its dates, such as "Runs 1, 8 May, 2 Jun".
-- Each holiday set that's chosen for a footnote is in the key once, and no other set is.
-- A run that succeeds prints every row in full, and the key's holiday sets. A later edition also prints each
-  change, or "No train has changed.", and the symbols no longer in use. The only other lines are the blank
-  ones, the two above the key and the heading of the changes. What those say, including the period and the
-  edition's number, is only tested.
-- A file that's refused prints no page. Apart from `--help`, the exit code is 0 only if the page was printed.
+- The key has each holiday set that was chosen for a footnote, and no other.
+- A planners' file is accepted only if no name in it has a date such as 2027-04-27.
+- Dates keep their symbol from one edition to the next, and a symbol never gets other dates. One that an
+  edition drops is on its last line, and never comes back. This holds if each edition is made from the
+  whole, unedited page of the one before.
+- Every new, changed or withdrawn train is listed with the right symbols, gains and losses, and no other is.
+- An old page is accepted only if its changes agree with its rows, in the three ways above.
+- A run that succeeds prints every row, holiday set and change, and a file that's refused prints no page.
 
-**Proved of later editions,** once the old page has been read. Reading it is only tested. The rules about
-several editions hold if each was made from the whole, unedited page of the one before.
-- In the rows of an old page that's accepted, no train comes twice, and two trains have the same symbol
-  exactly when they have the same dates. No row has a symbol that the last line calls no longer in use.
-- The changes of an old page that's accepted agree with its rows and its last line, in the three ways above.
-- A set of dates keeps its symbol from one edition to the next, as long as some train has those dates.
-  However many editions follow, a symbol never stands for two different sets of dates.
-- Every symbol that an edition drops is on its last line, and no symbol on that line is in one of its rows.
-  The only other symbol that can be there is the highest so far.
-- A symbol that has been dropped never comes back in any later edition, even once it's off the last line.
-- Every new, changed or withdrawn train is listed with its symbols, and no other train is. Which names
-  count as the same is only tested.
-- A train's old dates, with its gains and without its losses, are exactly its new dates. That the words for
-  the gains and losses say the same is checked on every run.
+The words themselves are **checked on every run**. The program reads back each footnote, each holiday set in
+the key and each train's gains and losses, and stops with nothing printed unless they give the right dates.
+It also stops if Python's calendar disagrees with Stet's own.
 
-The proofs don't say that a good file is accepted, or that the checks below always pass. Those are tested.
-
-**Checked on every run,** which stops with nothing printed if a check fails:
-- The program reads each footnote's words back, and they have to give exactly its train's dates. Where
-  weekdays come before more than one date or range, those have to be in brackets. It also reads back each
-  holiday set in the key, and each train's gains and losses. It's proved that nothing can skip these checks.
-  The code that reads is only tested, and shares its names of weekdays and months with the code that writes.
-- Python's weekdays and month lengths agree with Stet's own.
-
-**Only tested:**
-- Reading the file's text, including its period. Drawn files have ranges, several lines, comments and
-  headings that are commented out with any text around them, and one sample is tried with a character
-  added, changed or dropped at each place. The rule for times is tried on every name of nine digits, colons
-  and letters.
-- That names don't mislead. The proofs compare names and footnotes character by character. Drawn names test
-  that spaces and invisible characters can't make two that look the same, and that no footnote uses a
-  name such as "October" for other days. The list of words above is compared with the program's.
-- The built-in public holidays. Easter is compared with a second formula for the years 1583 to 9999, and
-  the printed holidays with a separate list for 2025 to 2052.
-- That the words mean to a passenger what they mean to the program. test/passenger.py reads over 8,000
-  trains back with a separate reader, in periods from one day to 53 weeks. That reader carries weekdays
-  past a comma between dates only inside brackets. It checks the dates, symbols and scores, and that no
-  brackets are needless, and compares the key with the file's holiday sets and the real public holidays.
-- That a printed page is accepted as the old page, and that one that's cut short isn't. Pages with drawn
-  names are read back, and two samples are cut at every byte. Drawn editions are refused without the row of
-  a new or changed train.
-- Which new symbols are given, the order of the changes and of the symbols, and that the last line has none
-  twice. test/passenger.py compares chains of up to 21 editions, and one of 2,000 trains, with a plain
-  model.
-- How good the wordings are. Of 300 trains that are made from a likely recipe, 293 score no worse than
-  the recipe's own words, and together they score about a tenth of their plain lists. In the timetable
-  year 2027, every weekly pattern is said as just that.
-- That two seasons, or a season and a holiday set, score no worse than saying just that. It's tried on 4,000
-  drawn trains, in periods from three weeks to 53.
-- That the columns line up, and the messages for mistakes.
+These things are **only tested**:
+- A good file and a printed page are accepted and read correctly, and mistakes get the right messages.
+- The words mean to a passenger what they mean to the program, whose own reader isn't proved.
+  test/passenger.py reads over 8,000 trains back with a separate reader.
+- The wordings are short. Of 300 trains made from a likely recipe, 293 score no worse than the recipe's own
+  words, and the promise about two seasons is tried on 4,000 more.
+- The built-in public holidays are right, names that look alike count as the same, and misleading names are
+  avoided.
+- New symbols and changes come in the right order, the columns line up, and the page gives the right period
+  and edition.

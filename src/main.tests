@@ -89,6 +89,30 @@ test "the next edition keeps its symbols and says what changed" with scenarios {
   })
 }
 
+const readme: [u8] = embed "../README.md"
+
+// Returns the indented block that comes after these words in README.md.
+fn readme_block(after: Str) -> Text {
+  (_, some(rest)) = readme.cut_bytes("{after}\n\n") else panic("README.md has lost an example")
+  text = rest.utf8_lossy()
+  lines = text.lines()
+  end = lines.find_where(line => line != "" and not line.starts_with("    ")) else lines.size
+  lines[..end].map(line => line.trim_prefix("    ")).join("\n")
+}
+
+test "the examples in README.md run as shown" with scenarios {
+  first = readme_block("a key below them:")
+  with_tool(() => {
+    scenarios.write_file("trains.txt", readme_block("as trains.txt:"))
+    expect run_command("trains.txt") == CommandResult { stdout: first }
+
+    scenarios.write_file("first.txt", first)
+    scenarios.write_file("revised.txt", readme_block("as revised.txt:"))
+    expect run_command("--previous first.txt revised.txt")
+      == CommandResult { stdout: readme_block("prints the next edition:") }
+  })
+}
+
 test "a previous page that can't be used is named, and nothing is printed" with scenarios {
   next_year = "period: 2027-12-12..2028-12-09\ntrain IC 1521: 2027-12-12..2028-12-09\n"
   other_period = "the page is for another period: "
