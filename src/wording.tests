@@ -1,5 +1,5 @@
-import ./clauses { listing, running_days }
-import ./samples { spans, weekdays, year_2027 }
+import ./clauses { listing }
+import ./samples { days_in, spans, weekdays, year_2027 }
 
 fn weekdays_in_words(digits: Str) -> Text { weekdays_text(weekdays(digits)) }
 
@@ -62,8 +62,7 @@ test "long ranges say daily, unless they're among single dates" {
 
 test "a listing names each date, and has no exceptions" {
   period = year_2027()
-  days =
-    running_days([Clause { runs: true, spans: spans(period, "2027-04-29..2027-05-01") }], period)
+  days = days_in(period, "2027-04-29..2027-05-01")
   expect text(listing(days), period) == "Runs 29, 30 Apr, 1 May"
   expect score(listing(days), period) == 22
   expect text(listing(period.no_days()), period) == "Does not run"
