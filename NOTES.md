@@ -29,7 +29,7 @@
 - Symbols run from A to Z, then AA, AB and so on, in order of first use. Without `--previous`, adding a train can change later trains' symbols.
 - A month carries its year only if the period has that month twice.
 - Seasons come first in a footnote, then holiday sets, then the remaining exceptions. Of two seasons that overlap, the one that begins first comes first.
-- The plain list of dates has no exceptions, and wins a tie. But in a period of one day, a train that runs gets "Runs daily", even where the plain list ties with it.
+- The plain list of dates names each month once, has no exceptions, and wins a tie. But in a period of one day, a train that runs gets "Runs daily", even where the plain list ties with it.
 - If saying two seasons only ties with another wording that's found, the other one is used.
 - A holiday set whose name has no letter and no digit, such as "†", may be named in a footnote.
 
